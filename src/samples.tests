@@ -1,0 +1,41 @@
+// Inputs that several modules' tests share.
+
+// A digger with two trucks, and a pump, 1 km west of a farm on a calm night.
+pub const small_site = """
+  \{
+    "weather": \{"wind_from": 270, "wind_speed": 0},
+    "homes": [\{"name": "Farm", "east": 1000, "north": 0, "limit": 40}],
+    "places": [
+      \{"name": "top", "east": 0, "north": 0},
+      \{"name": "floor", "east": 0, "north": 0, "shielding": 6},
+      \{"name": "ramp", "east": 0, "north": 0, "shielding": 3}
+    ],
+    "diggers": [\{
+      "name": "EX1",
+      "trucks_needed": 2,
+      "modes": [
+        \{"name": "full", "place": "top", "sound_power": 108, "tonnes_per_hour": 1000},
+        \{"name": "deep", "place": "floor", "sound_power": 108, "tonnes_per_hour": 700}
+      ],
+      "trucks": [\{
+        "names": ["T1", "T2"],
+        "modes": [
+          \{"name": "fast", "place": "top", "sound_power": 109, "tonnes_per_hour": 500},
+          \{"name": "low", "place": "ramp", "loads_at": "floor", "sound_power": 107,
+            "tonnes_per_hour": 400}
+        ]
+      }]
+    }],
+    "others": [\{
+      "name": "Pump",
+      "must_run": true,
+      "modes": [\{"name": "on", "place": "floor", "sound_power": 96, "tonnes_per_hour": 0}]
+    }]
+  }
+  """
+
+pub fn small_site_with(before: Str, after: Str) -> Text {
+  require small_site.contains(before)
+
+  small_site.replace(before, after)
+}

@@ -1,0 +1,42 @@
+import ./samples { small_site, small_site_with }
+
+fn mistake_with(before: Str, after: Str) -> Text {
+  _ = read(small_site_with(before, after)) catch e { return e.message }
+  "no mistake"
+}
+
+test "a site is read" {
+  site = read(small_site)
+  expect site.machine_names() == ["Pump", "EX1", "T1", "T2"]
+  expect site.homes[0].limit == 40.0 and not site.weather.inversion
+  expect site.diggers[0].trucks[0].modes.map(mode => mode.face()) == ["top", "floor"]
+}
+
+test "a name can't be used twice" {
+  expect mistake_with(`"T2"`, `"t1"`) == `two machines are named "t1"`
+  expect mistake_with(`"Pump"`, `"T2"`) == `two machines are named "T2"`
+  expect mistake_with(`"deep"`, `"full"`) == `two modes of EX1 are named "full"`
+  expect mistake_with(`"name": "ramp"`, `"name": "top"`) == `two places are named "top"`
+  expect mistake_with(`40}`, `40}, {"name": "Farm", "east": 0, "north": 0, "limit": 1}`)
+    == `two homes are named "Farm"`
+  expect mistake_with(`"on"`, `"Parked"`) == `Pump lists a mode "parked", but parking is built in`
+}
+
+test "a mode has to be somewhere that makes sense" {
+  expect mistake_with(`"place": "ramp"`, `"place": "rump"`)
+    == `T1 works at "rump", which isn't in the places`
+  expect mistake_with(`"loads_at": "floor",`, "") == `T1 loads at "ramp", where EX1 never digs`
+  expect mistake_with(`"name": "on",`, `"name": "on", "loads_at": "top",`)
+    == "Pump has loads_at, which is only for trucks"
+}
+
+test "a bad value is refused, with where it is" {
+  expect mistake_with(`"limit": 40`, `"limit": 400`).contains("homes[0].limit")
+  expect mistake_with(`"limit": 40`, `"limit": 39.96`).contains("homes[0].limit")
+  expect mistake_with(`"east": 1000`, `"east": 1e999`).contains("homes[0].east")
+  expect mistake_with(`"trucks_needed": 2`, `"trucks_needed": 0`).contains("trucks_needed")
+  expect mistake_with(`700`, `-700`).contains("diggers[0].modes[1].tonnes_per_hour")
+  expect mistake_with(`"must_run"`, `"mustrun"`).contains("mustrun")
+  expect mistake_with(`{"name": "Farm", "east": 1000, "north": 0, "limit": 40}`, "")
+    .contains("needs at least one home")
+}
