@@ -1,0 +1,66 @@
+// The problem to solve: every machine in one list, with each mode's predicted level at each home.
+import ./old_module { OldModule }
+import ./site { Site, Tonnes, TruckCount }
+import ./sound { Level }
+
+pub data Home { name: Text, limit: Level }
+
+// `levels` is in the order of the homes. A digger and a truck work together if they share a `face`.
+pub data Mode { name: Text, face: Text, tonnes: Tonnes, levels: List<Level> }
+
+// A truck holds its digger's position in the list of machines.
+pub type Role = digger(trucks_needed: TruckCount) | truck(digger: Size) | other(must_run: Bool)
+
+// The first mode is the usual one.
+pub data Machine { name: Text, role: Role, modes: List<Mode> } where modes.size > 0
+
+pub data Night { homes: List<Home>, machines: List<Machine> }
+  where every machine in machines {
+    every mode in machine.modes { mode.levels.size == homes.size }
+  }
+
+pub fn Machine.must_run(self) -> Bool { @role == :other(true) }
+
+pub fn Night.predict(mine: Site) -> Night {
+  var machines = List<Machine>()
+  for digger in mine.diggers {
+    position = machines.size
+    role: Role = :digger(digger.trucks_needed)
+    machines.push(Machine { name: digger.name, role, modes: predict_modes(mine, digger.modes) })
+    for trucks in digger.trucks {
+      modes = predict_modes(mine, trucks.modes)
+      for name in trucks.names {
+        machines.push(Machine { name, role: :truck(position), modes })
+      }
+    }
+  }
+
+  for other in mine.others {
+    modes = predict_modes(mine, other.modes)
+    machines.push(Machine { name: other.name, role: :other(other.must_run), modes })
+  }
+
+  Night { homes: mine.homes.map(home => Home { name: home.name, limit: home.limit }), machines }
+}
+
+fn predict_modes(mine: Site, modes: [site.Mode]) -> List<Mode> {
+  modes.map(mode => Mode {
+    name: mode.name,
+    face: mode.face(),
+    tonnes: mode.tonnes_per_hour,
+    levels: predict_levels(mine, mode),
+  })
+}
+
+fn predict_levels(mine: Site, mode: site.Mode) -> List<Level> {
+  place = mine.place_named(mode.place) else panic("places are checked when a site is read")
+  levels = OldModule.predict(mode.sound_power, place, mine.homes, mine.weather) catch e {
+    fail old_module.Failed { message: "{e.message}" }
+  }
+
+  if levels.size != mine.homes.size {
+    fail old_module.Failed { message: "it didn't predict one level for each home" }
+  }
+
+  levels
+}

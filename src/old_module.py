@@ -1,0 +1,20 @@
+"""The Python side of old_module.stet. It only converts values for the old module."""
+from decimal import Decimal
+
+import mine_noise
+
+
+def predict(sound_power, place, homes, weather):
+    levels = (
+        mine_noise.predict(
+            float(sound_power),
+            float(place.shielding),
+            (place.east, place.north),
+            (home.east, home.north),
+            weather.wind_from,
+            weather.wind_speed,
+            weather.inversion,
+        )
+        for home in homes
+    )
+    return [Decimal(f"{level:.1f}") for level in levels]

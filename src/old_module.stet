@@ -1,0 +1,13 @@
+// The old Python module, legacy/mine_noise.py. The glue in old_module.py answers this port.
+import glue
+import ./site { Home, Place, Rating, Weather }
+import ./sound { Level }
+
+pub port OldModule {
+  // Returns the level at each home of one machine that works at `place`.
+  predict(sound_power: Rating, place: Place, homes: [Home], weather: Weather) readonly
+    -> List<Level> fails glue.LibraryError
+}
+
+// The module raised an exception, or gave an answer that doesn't fit the question.
+pub data Failed { message: Text }
