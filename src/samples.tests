@@ -1,4 +1,6 @@
 // Inputs that several modules' tests share.
+import ./night { Night }
+import ./site
 
 // A digger with two trucks, and a pump, 1 km west of a farm on a calm night.
 pub const small_site = """
@@ -38,4 +40,9 @@ pub fn small_site_with(before: Str, after: Str) -> Text {
   require small_site.contains(before)
 
   small_site.replace(before, after)
+}
+
+// The machines are EX1, T1, T2 and Pump. In their usual modes, the farm hears 37, 38, 38 and 19 dB.
+pub fn small_night(limit: Str = "40") -> Night {
+  Night.predict(site.read(small_site_with(`"limit": 40`, `"limit": ` + limit)))
 }

@@ -1,0 +1,71 @@
+// What SPEC.md asks of a plan, written for claims. None of this runs, and plan.stet has the code
+// that's proved to agree with it.
+import ./night { Mode, Night }
+import ./plan { Choice }
+import ./sound
+
+// The mode that a machine works in, or none if it's parked.
+pub spec fn mode_of(night: Night, plan: [Choice], machine: Int) -> Mode? {
+  :running(mode) = try plan.get(machine) else return none
+  (try night.machines.get(machine)).modes.get(mode)
+}
+
+pub spec fn has_one_mode_each(night: Night, plan: [Choice]) -> Bool {
+  plan.size == night.machines.size and every at in 0..plan.size {
+    match plan[at] {
+      :parked => night.machines[at].role != :other(true)
+      :running(mode) => mode < night.machines[at].modes.size
+    }
+  }
+}
+
+// How much of a home's limit one machine uses.
+pub spec fn share_of(night: Night, plan: [Choice], machine: Int, home: Int) -> Int {
+  mode = mode_of(night, plan, machine) else return 0
+  level = mode.levels.get(home) else return 0
+  listener = night.homes.get(home) else return 0
+  sound.share(level, listener.limit)
+}
+
+pub spec fn meets_limit(night: Night, plan: [Choice], home: Int) -> Bool {
+  range_list(0, plan.size).sum(machine => share_of(night, plan, machine, home)) <= sound.whole
+}
+
+// Whether a machine is one of this digger's trucks, and is being loaded where the digger works.
+pub spec fn serves(night: Night, plan: [Choice], truck: Int, digger: Int) -> Bool {
+  hauling = mode_of(night, plan, truck) else return false
+  digging = mode_of(night, plan, digger) else return false
+  night.machines[truck].role is :truck(owner) and owner == digger and hauling.face == digging.face
+}
+
+pub spec fn lacks_trucks(night: Night, plan: [Choice], machine: Int) -> Bool {
+  mode_of(night, plan, machine) is not none
+    and night.machines[machine].role is :digger(needed)
+    and range_list(0, plan.size).count(truck => serves(night, plan, truck, machine)) < needed
+}
+
+pub spec fn is_valid(night: Night, plan: [Choice]) -> Bool {
+  has_one_mode_each(night, plan)
+    and every home in 0..night.homes.size { meets_limit(night, plan, home) }
+    and every machine in 0..plan.size { not lacks_trucks(night, plan, machine) }
+}
+
+pub spec fn hauled_by(night: Night, plan: [Choice], truck: Int, digger: Int) -> Int {
+  mode = mode_of(night, plan, truck) else return 0
+  if serves(night, plan, truck, digger) { mode.tonnes } else { 0 }
+}
+
+// A truck's tonnes are counted at its digger.
+pub spec fn output_of(night: Night, plan: [Choice], machine: Int) -> Int {
+  mode = mode_of(night, plan, machine) else return 0
+  hauled = range_list(0, plan.size).sum(truck => hauled_by(night, plan, truck, machine))
+  match night.machines[machine].role {
+    :digger(_) => if lacks_trucks(night, plan, machine) { 0 } else { min(mode.tonnes, hauled) }
+    :truck(_) => 0
+    :other(_) => mode.tonnes
+  }
+}
+
+pub spec fn production(night: Night, plan: [Choice]) -> Int {
+  range_list(0, plan.size).sum(machine => output_of(night, plan, machine))
+}
