@@ -1,4 +1,4 @@
-"""The old noise model: predicts each machine's sound at each home.
+"""The old noise model: predicts each machine's sound at each home, and parks the loudest.
 
 This is a stand-in for the mine's own module, and hasn't been calibrated against measurements.
 Positions are (east, north) in metres, and levels are in dB(A).
@@ -25,3 +25,21 @@ def predict(sound_power, shielding, source, home, wind_from, wind_speed, inversi
     weather *= min(distance / WEATHER_RANGE, 1.0)
 
     return round(sound_power - spreading - AIR_ABSORPTION * distance - shielding + weather, 1)
+
+
+def loudest_first(levels, limits, essential):
+    """Returns whether to park each machine. levels[machine][home] is its level as it usually works.
+
+    It parks the loudest machine at the home that's furthest over its limit, until every limit is
+    met or only essential machines are left. It doesn't know that diggers need trucks.
+    """
+    # Each machine's sound energy at each home, as a fraction of what the limit allows.
+    energy = [[10 ** ((level - limit) / 10) for level, limit in zip(row, limits)] for row in levels]
+    running = list(range(len(levels)))
+    while True:
+        totals = [math.fsum(energy[m][home] for m in running) for home in range(len(limits))]
+        spare = [m for m in running if not essential[m]]
+        if max(totals) <= 1 or not spare:
+            return [m not in running for m in range(len(levels))]
+        worst = totals.index(max(totals))
+        running.remove(max(spare, key=lambda m: levels[m][worst]))

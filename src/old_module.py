@@ -18,3 +18,11 @@ def predict(sound_power, place, homes, weather):
         for home in homes
     )
     return [Decimal(f"{level:.1f}") for level in levels]
+
+
+def loudest_first(levels, limits, must_run):
+    return mine_noise.loudest_first(
+        [[float(level) for level in row] for row in levels],
+        [float(limit) for limit in limits],
+        must_run,
+    )

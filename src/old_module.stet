@@ -7,6 +7,10 @@ pub port OldModule {
   // Returns the level at each home of one machine that works at `place`.
   predict(sound_power: Rating, place: Place, homes: [Home], weather: Weather) readonly
     -> List<Level> fails glue.LibraryError
+
+  // Returns whether to park each machine. `levels` has a row for each, in its usual mode.
+  loudest_first(levels: [List<Level>], limits: [Level], must_run: [Bool]) readonly -> List<Bool>
+    fails glue.LibraryError
 }
 
 // The module raised an exception, or gave an answer that doesn't fit the question.
