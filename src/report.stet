@@ -1,0 +1,109 @@
+// Lays out plans side by side, for a person to read.
+import unicode { Align }
+import ./night { Night }
+import ./plan { Choice }
+import ./sound { Level }
+
+const homes_shown = 5
+
+data Column { title: Text, choices: List<Choice> }
+
+pub fn text(night: Night, old_plan: [Choice]) -> Text {
+  columns = [
+    Column { title: "Usual shift", choices: plan.usual_shift(night) },
+    Column { title: "Old plan", choices: old_plan },
+  ]
+
+  [
+    production_table(night, columns),
+    machine_table(night, columns),
+    home_table(night, columns),
+  ].join("\n")
+}
+
+fn production_table(night: Night, columns: [Column]) -> Text {
+  usual_tonnes = plan.production(night, plan.usual_shift(night))
+  var rows: List<List<Text>> = [["Plan", "Tonnes/h", "Kept", "Rules"]]
+  for column in columns {
+    tonnes = plan.production(night, column.choices)
+    kept = if usual_tonnes == 0 { "-" } else { "{100 * tonnes / usual_tonnes}%" }
+    rows.push([column.title, tonnes.with_commas(), kept, verdict(night, column.choices)])
+  }
+
+  unicode.format_table(rows, [:left, :right, :right])
+}
+
+fn verdict(night: Night, choices: [Choice]) -> Text {
+  if plan.is_valid(night, choices) { return "all met" }
+  var faults = List<Text>(), homes_over = 0
+  for home in 0..night.homes.size {
+    if not plan.meets_limit(night, choices, home) { homes_over += 1 }
+  }
+
+  if homes_over > 0 {
+    faults.push("over the limit at {homes_over.with_noun("home", "homes")}")
+  }
+
+  for at, machine in night.machines {
+    if plan.lacks_trucks(night, choices, at) { faults.push("{machine.name} lacks trucks") }
+    if machine.must_run() and choices[at] is :parked { faults.push("{machine.name} must run") }
+  }
+
+  "BROKEN: {faults.join("; ")}"
+}
+
+fn machine_table(night: Night, columns: [Column]) -> Text {
+  var rows: List<List<Text>> = [["Machine"]]
+  for column in columns { rows[0].push(column.title) }
+  for at, machine in night.machines {
+    var row: List<Text> = [
+      if machine.role is :truck(_) { "  {machine.name}" } else { machine.name },
+    ]
+    for column in columns {
+      row.push(plan.mode_of(night, column.choices, at)?.name else "parked")
+    }
+
+    rows.push(row)
+  }
+
+  unicode.format_table(rows, [])
+}
+
+// Ranks the homes by their margins under the last plan.
+fn home_table(night: Night, columns: [Column]) -> Text {
+  last = columns[columns.size - 1].choices
+  margins = List.filled_by(night.homes.size, home => margin(night, last, home))
+  var homes = List.filled_by(night.homes.size, home => Size(home))
+  homes.sort_by(home => (margins[home] is none, margins[home] else 0))
+
+  var rows: List<List<Text>> = [["Home", "Limit"]]
+  for column in columns { rows[0].push(column.title) }
+  rows[0].push("Margin")
+  for rank, home in homes {
+    is_over = margins[home] is some(decibels) and decibels < 0
+    if rank >= homes_shown and not is_over { break }
+    var row: List<Text> = [night.homes[home].name, "{night.homes[home].limit}"]
+    for column in columns { row.push(level_cell(night, column.choices, home)) }
+    row.push(if margins[home] is some(decibels) { "{decibels}" } else { "-" })
+    rows.push(row)
+  }
+
+  var alignments = List.filled(rows[0].size, Align.right)
+  alignments[0] = :left
+  "Homes closest to their limits ({rows.size - 1} of {homes.size}), in dB(A)\n"
+    + unicode.format_table(rows, alignments)
+}
+
+// These two return none if every machine is parked.
+fn level_at(night: Night, choices: [Choice], home: Size) -> Level? {
+  sound.combined(plan.levels_at(night, choices, home))
+}
+
+fn margin(night: Night, choices: [Choice], home: Size) -> sound.Decibels? {
+  night.homes[home].limit - try level_at(night, choices, home)
+}
+
+fn level_cell(night: Night, choices: [Choice], home: Size) -> Text {
+  level = level_at(night, choices, home) else return "silent"
+  if level > night.homes[home].limit { "over {level}" } else { "{level}" }
+}
