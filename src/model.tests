@@ -1,0 +1,84 @@
+// Small random nights, and a slow model of SPEC.md that calls none of the program's code.
+import random
+import ./night { Home, Machine, Mode, Night, Role }
+import ./plan { Choice }
+import ./sound { Decibels }
+
+// It has up to eight machines. With so few values, ties and identical machines are common.
+pub fn random_night(seed: u64) -> Night {
+  var rng = random.new(seed), homes = List<Home>(), machines = List<Machine>()
+  for at in 0..1 + rng.below(3) {
+    homes.push(Home { name: "home {at}", limit: Decibels(34 + rng.below(8)) })
+  }
+
+  var roles = List<Role>()
+  for _ in 0..rng.below(3) {
+    digger = roles.size
+    roles.push(:digger(1 + rng.below(2)))
+    for _ in 0..min(1 + rng.below(3), 7 - digger) { roles.push(:truck(digger)) }
+  }
+
+  for _ in 0..rng.below(9 - roles.size) { roles.push(:other(rng.below(4) == 0)) }
+  for at, role in roles {
+    var modes = List<Mode>()
+    for position in 0..1 + rng.below(2) {
+      modes.push(Mode {
+        name: "mode {position}",
+        face: if rng.below(4) == 0 { "floor" } else { "top" },
+        tonnes: rng.below(6) * 50 + rng.below(2),
+        levels: homes.map(_ => Decibels(22 + rng.below(15))),
+      })
+    }
+
+    is_twin = at > 0 and roles[at - 1] == role and rng.below(2) == 0
+    if is_twin { modes = machines[at - 1].modes }
+    machines.push(Machine { name: "machine {at}", role, modes })
+  }
+
+  Night { homes, machines }
+}
+
+pub fn every_plan(night: Night) -> List<List<Choice>> {
+  var plans: List<List<Choice>> = [[]]
+  for machine in night.machines {
+    var longer = plans.map(start => start + [:parked])
+    for mode in 0..machine.modes.size {
+      longer.append(plans.map(start => start + [:running(mode)]))
+    }
+
+    plans = longer
+  }
+
+  plans
+}
+
+// Returns none if the plan breaks a rule.
+pub fn tonnes(night: Night, choices: [Choice]) -> Int? {
+  var working = List<(Size, Role, Mode)>(), total = 0
+  for at, machine in night.machines {
+    match choices[at] {
+      :parked => if machine.role == :other(true) { return none }
+      :running(mode) => working.push((at, machine.role, machine.modes[mode]))
+    }
+  }
+
+  for at, home in night.homes {
+    energy = working.sum(each => F64(10).pow(F64(each.2.levels[at] - home.limit) / 10.0))
+    if energy > 1.0 { return none }
+  }
+
+  for (at, role, mode) in working {
+    if role is :other(_) { total += mode.tonnes }
+    if role is :digger(needed) {
+      trucks = working.filter(each => each.1 == :truck(at) and each.2.face == mode.face)
+      if trucks.size < needed { return none }
+      total += min(mode.tonnes, trucks.sum(each => each.2.tonnes))
+    }
+  }
+
+  total
+}
+
+pub fn most_tonnes(night: Night) -> Int? {
+  every_plan(night).filter_map(choices => tonnes(night, choices)).max()
+}

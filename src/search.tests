@@ -1,0 +1,52 @@
+import ./model
+import ./night { Home, Machine, Mode }
+import ./samples { small_night }
+
+fn tonnes_of(night: Night, outcome: Outcome) -> Int? {
+  model.tonnes(night, try outcome.choices) else panic("the plan breaks a rule")
+}
+
+test "a digger moves with its trucks" {
+  outcome = best_plan(small_night())
+  expect outcome.choices == [:running(1), :running(1), :running(1), :running(0)]
+  expect outcome.is_exhaustive
+}
+
+test "there's no plan if a machine that must run is too loud" {
+  expect best_plan(small_night("18.9")) == Outcome { choices: none, is_exhaustive: true }
+}
+
+test "there's no plan if two machines that must run are too loud together" {
+  modes: List<Mode> = [Mode { name: "on", face: "sump", tonnes: 0, levels: [33.0] }]
+  pump = Machine { name: "Pump", role: :other(true), modes }
+  night = Night { homes: [Home { name: "Farm", limit: 35.0 }], machines: [pump, pump] }
+  expect best_plan(night) == Outcome { choices: none, is_exhaustive: true }
+}
+
+test "a mine with no machines has an empty plan" {
+  night = Night { homes: [Home { name: "Farm", limit: 35.0 }], machines: [] }
+  expect best_plan(night) == Outcome { choices: some([]), is_exhaustive: true }
+}
+
+test "the search finds as much as trying every plan does" {
+  for seed in 0..600 {
+    night = model.random_night(u64(seed))
+    outcome = best_plan(night)
+    expect outcome.is_exhaustive and tonnes_of(night, outcome) == model.most_tonnes(night)
+  }
+}
+
+test "a search that's cut short still keeps the rules, and admits it when it misses the best" {
+  var misses = 0
+  effort = each(Effort { lineups: 1 }, Effort { partial_plans: 1 })
+  for seed in 0..600 {
+    night = model.random_night(u64(seed))
+    outcome = best_plan(night, effort)
+    if tonnes_of(night, outcome) != model.most_tonnes(night) {
+      expect not outcome.is_exhaustive
+      misses += 1
+    }
+  }
+
+  expect misses > 0
+}
