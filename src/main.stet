@@ -4,6 +4,7 @@
 import cli
 import io
 import system
+import ./advice { Advice }
 import ./night { Night }
 import ./old_module
 import ./old_plan
@@ -19,7 +20,7 @@ Options is cli.Cli { site as "SITE" }
 
 fn main() -> u8 {
   options = cli.read<Options>("quieter-night") catch e { return cli.report(e) }
-  text = plan_night(options.site.path()) catch failure {
+  advice = plan_night(options.site.path()) catch failure {
     return match failure {
       io.Error(e) => complain(2, "{e}")
       site.Mistake(e) => complain(2, e.message)
@@ -27,14 +28,16 @@ fn main() -> u8 {
     }
   }
 
-  io.write_stdout(text) catch e { return complain(4, "the report is incomplete: {e}") }
+  io.write_stdout(report.text(advice)) catch e {
+    return complain(4, "the report is incomplete: {e}")
+  }
 
-  0
+  if advice.recommended is none { 1 } else { 0 }
 }
 
-fn plan_night(path: Path) -> Text {
+fn plan_night(path: Path) -> Advice {
   night = Night.predict(site.read(io.read(path)))
-  report.text(night, old_plan.loudest_first(night))
+  Advice.new(night, old_plan.loudest_first(night))
 }
 
 fn complain(exit_code: u8, message: Str) -> u8 {

@@ -10,22 +10,48 @@ fn expect_result(source: Str, expected: CommandResult) {
 
 test "the plans are printed side by side" with scenarios {
   stdout = """
+    The recommended plan meets every limit, and no valid plan produces more.
+
     Plan         Tonnes/h  Kept  Rules
     Usual shift     1,000  100%  BROKEN: over the limit at 1 home
     Old plan            0    0%  BROKEN: EX1 lacks trucks
+    Recommended       700   70%  all met
+
+    Machine  Usual shift  Old plan  Recommended
+    EX1      full         full      deep
+      T1     fast         parked    low
+      T2     fast         parked    low
+    Pump     on           on        on
+
+    Homes closest to their limits (1 of 1), in dB(A)
+    Home  Limit  Usual shift  Old plan  Recommended  Margin
+    Farm   40.0    over 42.5      37.1         37.3     2.7
+
+    """
+  expect_result(small_site, CommandResult { stdout })
+}
+
+test "nothing is recommended if no plan meets the limit" with scenarios {
+  stdout = """
+    No plan meets every limit. The machines that must run are too loud.
+
+    Plan         Tonnes/h  Kept  Rules
+    Usual shift     1,000  100%  BROKEN: over the limit at 1 home
+    Old plan            0    0%  BROKEN: over the limit at 1 home
 
     Machine  Usual shift  Old plan
-    EX1      full         full
+    EX1      full         parked
       T1     fast         parked
       T2     fast         parked
     Pump     on           on
 
     Homes closest to their limits (1 of 1), in dB(A)
-    Home  Limit  Usual shift  Old plan  Margin
-    Farm   40.0    over 42.5      37.1     2.9
+    Home  Limit  Usual shift   Old plan  Margin
+    Farm   18.0    over 42.5  over 19.0    -1.0
 
     """
-  expect_result(small_site, CommandResult { stdout })
+  source = small_site_with(`"limit": 40`, `"limit": 18`)
+  expect_result(source, CommandResult { exit_code: 1, stdout })
 }
 
 test "a mistake in the site is reported" with scenarios {

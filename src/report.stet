@@ -1,5 +1,6 @@
 // Lays out plans side by side, for a person to read.
 import unicode { Align }
+import ./advice { Advice }
 import ./night { Night }
 import ./plan { Choice }
 import ./sound { Level }
@@ -8,17 +9,30 @@ const homes_shown = 5
 
 data Column { title: Text, choices: List<Choice> }
 
-pub fn text(night: Night, old_plan: [Choice]) -> Text {
-  columns = [
+pub fn text(advice: Advice) -> Text {
+  night = advice.night
+  var columns: List<Column> = [
     Column { title: "Usual shift", choices: plan.usual_shift(night) },
-    Column { title: "Old plan", choices: old_plan },
+    Column { title: "Old plan", choices: advice.old_plan },
   ]
 
-  [
+  if advice.recommended is some(choices) { columns.push(Column { title: "Recommended", choices }) }
+
+  sections: List<Text> = [
+    "{headline(advice.recommended is not none, advice.is_exhaustive)}\n",
     production_table(night, columns),
     machine_table(night, columns),
     home_table(night, columns),
-  ].join("\n")
+  ]
+
+  sections.join("\n")
+}
+
+table headline(has_plan: Bool, is_exhaustive: Bool) -> Str {
+  true  | true  => "The recommended plan meets every limit, and no valid plan produces more."
+  true  | false => "The recommended plan meets every limit. A more productive one may exist."
+  false | true  => "No plan meets every limit. The machines that must run are too loud."
+  false | false => "No plan that meets every limit was found, though one may exist."
 }
 
 fn production_table(night: Night, columns: [Column]) -> Text {
@@ -69,7 +83,8 @@ fn machine_table(night: Night, columns: [Column]) -> Text {
   unicode.format_table(rows, [])
 }
 
-// Ranks the homes by their margins under the last plan.
+// Ranks the homes by their margins under the last plan, and shows the closest and any that are
+// over.
 fn home_table(night: Night, columns: [Column]) -> Text {
   last = columns[columns.size - 1].choices
   margins = List.filled_by(night.homes.size, home => margin(night, last, home))

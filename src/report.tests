@@ -1,0 +1,49 @@
+import ./model
+import ./night { Home, Machine, Mode }
+import ./old_plan
+import ./search { Effort }
+
+// One machine, which each of the homes A to G hears at 30 dB.
+fn report_for(limits: [Level], must_run: Bool) -> Text {
+  homes = List.filled_by(7, at => Home { name: "{Char("ABCDEFG"[at])}", limit: limits[at] })
+  mode = Mode { name: "on", face: "sump", tonnes: 0, levels: homes.map(_ => 30.0) }
+  night = Night {
+    homes,
+    machines: [Machine { name: "Pump", role: :other(must_run), modes: [mode] }],
+  }
+
+  text(Advice.new(night, old_plan.loudest_first(night)))
+}
+
+fn homes_in(report: Str) -> Text {
+  rows = (report.cut_text("Margin\n").1 else panic("there's a table of homes")).lines()
+  rows.map(row => row[..1]).join("")
+}
+
+test "the five homes with the least margin are shown, closest first" {
+  report = report_for([39.0, 31.0, 50.0, 30.0, 31.0, 45.0, 35.0], must_run: true)
+  expect homes_in(report) == "DBEGA" and report.contains("(5 of 7)")
+}
+
+test "every home that's over its limit is shown" {
+  expect homes_in(report_for([29.0, 28.0, 27.0, 30.0, 26.0, 25.0, 24.0], must_run: true))
+    == "GFECBA"
+}
+
+test "a mine that's all parked is silent, and no percentage is taken of nothing" {
+  report = report_for([20.0; 7], must_run: false)
+  expect report.contains("A      20.0    over 30.0    silent       silent       -\n")
+  expect report.contains("Recommended         0     -  all met\n")
+}
+
+test "a search that was cut short isn't reported as the best" {
+  var cut_short = 0
+  for seed in 0..200 {
+    night = model.random_night(u64(seed))
+    advice = Advice.new(night, old_plan.loudest_first(night), Effort { partial_plans: 1 })
+    expect text(advice).contains("may exist") == not advice.is_exhaustive
+    if not advice.is_exhaustive { cut_short += 1 }
+  }
+
+  expect cut_short > 0
+}
