@@ -34,7 +34,8 @@ pub type Modes = List<Mode> where it.size > 0, "needs at least one mode"
 pub data Digger { name: Name, trucks_needed: TruckCount, modes: Modes, trucks: List<Trucks> }
 
 // Trucks that have the same modes. Each one is planned separately.
-pub data Trucks { names: List<Name>, modes: Modes }
+pub data Trucks { names: Names, modes: Modes }
+pub type Names = List<Name> where it.size > 0, "needs at least one name"
 
 // A machine that works alone, such as a dozer, a drill or a pump.
 pub data Other { name: Name, must_run: Bool = false, modes: Modes }

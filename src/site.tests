@@ -40,3 +40,8 @@ test "a bad value is refused, with where it is" {
   expect mistake_with(`{"name": "Farm", "east": 1000, "north": 0, "limit": 40}`, "")
     .contains("needs at least one home")
 }
+
+// Their modes would go unchecked, since each is checked under a truck's name.
+test "a group of trucks can't be empty" {
+  expect mistake_with(`["T1", "T2"]`, "[]").contains("needs at least one name")
+}
