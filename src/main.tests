@@ -1,5 +1,6 @@
 // These tests run the real main, and the real Python, on a simulated machine.
-import server/scenarios { CommandResult, run_command }
+import server/scenarios { CommandResult, run_command, start_command }
+import ./old_module { OldModule }
 import ./samples { small_site, small_site_with }
 
 fn expect_result(source: Str, expected: CommandResult) {
@@ -64,4 +65,30 @@ test "a missing file is reported" with scenarios {
     expect run_command("x")
       == CommandResult { exit_code: 2, stderr: "quieter-night: \"x\": no such file or folder\n" }
   })
+}
+
+test "a failure in the old module is reported, and no plan is printed" with scenarios {
+  OldModule.loudest_first.answer_next([])
+  stderr = "quieter-night: the old Python module failed: "
+    + "its plan doesn't have one choice for each machine\n"
+  expect_result(small_site, CommandResult { exit_code: 3, stderr })
+}
+
+test "a report that can't be written isn't a success" with scenarios {
+  scenarios.run(main, autostart: false, files: [("site.json", small_site)], () => {
+    process = start_command("site.json")
+    process.close_output()
+    expect process.wait_for_exit(1m) == 4
+  })
+}
+
+test "a damaged site is refused or planned, and never panics" {
+  for at in 0..small_site.size {
+    for byte in "09-x".bytes {
+      var source = copy small_site.bytes
+      source[at] = byte
+      night = Night.predict(site.read(source) catch _ { continue })
+      expect report.text(Advice.new(night, old_plan.loudest_first(night))).contains("Usual shift")
+    }
+  }
 }
