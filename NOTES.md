@@ -20,3 +20,20 @@
 6. The report says that no better plan exists only when that's so.
 
 ## Other rules
+- Rounding goes against the mine. Each machine's energy is rounded up to a trillionth of the limit,
+  for the old plan too, and a printed level is rounded up to 0.1 dB.
+- The old plan starts from the usual shift and only parks machines. It's printed even if it breaks a
+  rule, and a digger that it leaves short of trucks counts as producing nothing.
+- If plans tie on production, the usual shift is preferred, then the search's plan, then the old one.
+  So a night that's already quiet enough is left alone, unless another mode would produce more.
+- The search's plan parks any machine that adds no production, unless it has `must_run`. Only a
+  machine in `others` can have that.
+- The search doesn't try for the widest margin among equally productive plans.
+- The search is bounded by counts and not by time, so the same file always gives the same report.
+- "Kept" is a share of the usual shift's production, rounded down.
+- The report lists the five homes with the least margin, and any others that are over their limits.
+  Margins are for the recommended plan, or for the old plan if there's none.
+- Two machines, homes, places or modes of one machine can't have names that differ only in case. No
+  mode can be named "parked".
+- An unknown field is refused, and so is a number outside these ranges: 0 to 200 dB with one decimal
+  place, 0 to 1,000,000 whole tonnes an hour, 0 to 100 m/s, and 100,000 km from the origin.
