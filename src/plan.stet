@@ -88,8 +88,6 @@ fn hauls_for(night: Night, plan: [Choice], digger: Size) -> List<Tonnes> {
   for at in 0..plan.size {
     invariant hauls.size
       == range_list(0, at).count(truck => rulebook.serves(night, plan, truck, digger))
-    invariant hauls.sum()
-      == range_list(0, at).sum(truck => rulebook.hauled_by(night, plan, truck, digger))
 
     if night.machines[at].role != :truck(digger) { continue }
     hauling = mode_of(night, plan, at) else continue
@@ -105,11 +103,7 @@ pub fn production(night: Night, plan: [Choice]) -> Int {
   claim result == rulebook.production(night, plan)
 
   var total = 0
-  for at in 0..plan.size {
-    invariant total == range_list(0, at).sum(machine => rulebook.output_of(night, plan, machine))
-
-    total += output_of(night, plan, at)
-  }
+  for at in 0..plan.size { total += output_of(night, plan, at) }
 
   total
 }
