@@ -26,6 +26,15 @@ test "the weather reaches the old module" {
   expect digger_level(small_site_with(calm, `270, "wind_speed": 9, "inversion": true`)) == 45.0
 }
 
+test "fractions reach the old module" {
+  top = `"top", "east": 0, "north": 0`
+  expect digger_level(small_site_with(`"wind_speed": 0`, `"wind_speed": 0.6`)) == 37.9
+  expect digger_level(small_site_with(`270, "wind_speed": 0`, `0.5, "wind_speed": 80`)) == 36.0
+  expect digger_level(small_site_with(`108`, `108.7`)) == 37.7
+  expect digger_level(small_site_with(top, top + `, "shielding": 0.4`)) == 36.6
+  expect digger_level(small_site_with(top, `"top", "east": 998.8, "north": 1.6`)) == 94.0
+}
+
 test "a home may be on top of a machine, or very far away" {
   expect digger_level(small_site_with(`"east": 1000`, `"east": 0`)) == 100.0
   expect digger_level(small_site_with(`"east": 1000`, `"east": 1e8`)) == -300_060.0
