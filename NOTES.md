@@ -21,7 +21,7 @@
 
 ## Other rules
 - Rounding goes against the mine. Each machine's energy is rounded up to a trillionth of the limit,
-  for the old plan too, and a printed level is rounded up to 0.1 dB.
+  for the old plan too. A printed level is rounded up to 0.1 dB, and so is a finer prediction.
 - The old plan starts from the usual shift and only parks machines. It's printed even if it breaks a
   rule, and a digger that it leaves short of trucks counts as producing nothing.
 - If plans tie on production, the usual shift is preferred, then the search's plan, then the old one.

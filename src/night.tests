@@ -40,6 +40,11 @@ test "a home may be on top of a machine, or very far away" {
   expect digger_level(small_site_with(`"east": 1000`, `"east": 1e8`)) == -300_060.0
 }
 
+test "a prediction of minus zero is zero" {
+  far = small_site_with(`"east": 1000`, `"east": 1001`)
+  expect digger_level(far.replace("108", "71")) == 0.0
+}
+
 test "a prediction that leaves out a home is refused" {
   OldModule.predict.answer_next([])
   expect Night.predict(site.read(small_site)) fails old_module.Failed { .. }

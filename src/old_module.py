@@ -1,5 +1,5 @@
 """The Python side of old_module.stet. It only converts values for the old module."""
-from decimal import Decimal
+from decimal import ROUND_CEILING, Decimal
 
 import mine_noise
 
@@ -17,7 +17,8 @@ def predict(sound_power, place, homes, weather):
         )
         for home in homes
     )
-    return [Decimal(f"{level:.1f}") for level in levels]
+    # A level finer than 0.1 dB is rounded up, so that rounding can't hide a breach.
+    return [Decimal(str(level)).quantize(Decimal("0.1"), ROUND_CEILING) for level in levels]
 
 
 def loudest_first(levels, limits, must_run):

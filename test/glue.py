@@ -55,6 +55,16 @@ def check_loudest_first(rng):
     assert answer == parks
 
 
+def check_rounding():
+    """The stand-in predicts to 0.1 dB, but the mine's own module may be finer."""
+    recorder.predict = Mock(side_effect=[40.04, 40.1, 39.96, -3.06, 1e-9, 40])
+    spot = SimpleNamespace(east=0.0, north=0.0, shielding=Decimal(0))
+    calm = SimpleNamespace(wind_from=0.0, wind_speed=0.0, inversion=False)
+    answer = old_module.predict(Decimal(100), spot, [spot] * 6, calm)
+    assert answer == as_stet([40.1, 40.1, 40.0, -3.0, 0.1, 40.0]), answer
+
+
+check_rounding()
 for seed in range(200):
     check_predict(random.Random(seed))
     check_loudest_first(random.Random(seed))
