@@ -17,6 +17,11 @@ test "every machine is listed, with Python's prediction for each mode" {
   ]
 }
 
+test "a digger needs as many trucks as the site says" (needed: TruckCount) {
+  source = small_site_with(`"trucks_needed": 2`, "\"trucks_needed\": {needed}")
+  expect Night.predict(site.read(source)).machines[0].role == :digger(needed)
+}
+
 test "the weather reaches the old module" {
   calm = `270, "wind_speed": 0`
   expect digger_level(small_site) == 37.0
