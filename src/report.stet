@@ -3,6 +3,7 @@ import unicode { Align }
 import ./advice { Advice }
 import ./night { Night }
 import ./plan { Choice }
+import ./rulebook
 import ./sound { Level }
 
 const homes_shown = 5
@@ -10,6 +11,27 @@ const homes_shown = 5
 data Column { title: Text, choices: List<Choice> }
 
 pub fn text(advice: Advice) -> Text {
+  // The first line says whether there's a plan, and whether anything better was ruled out.
+  claim result.starts_with(match (advice.recommended, advice.is_exhaustive) {
+    (some(_), true) => "The recommended plan meets every limit, and no valid plan produces more.\n"
+    (some(_), false) => "The recommended plan meets every limit. A more productive one may exist.\n"
+    (none, true) => "No plan meets every limit. The machines that must run are too loud.\n"
+    (none, false) => "No plan that meets every limit was found, though one may exist.\n"
+  })
+
+  // Each table is printed, and is made from the advice's own plans, under the right titles.
+  claim any production_table(night, columns) returned printed {
+    are_plans_of(advice, night, columns) and result.contains(printed)
+  }
+
+  claim any machine_table(night, columns) returned printed {
+    are_plans_of(advice, night, columns) and result.contains(printed)
+  }
+
+  claim any home_table(night, columns) returned printed {
+    are_plans_of(advice, night, columns) and result.ends_with(printed)
+  }
+
   night = advice.night
   var columns: List<Column> = [
     Column { title: "Usual shift", choices: plan.usual_shift(night) },
@@ -28,6 +50,18 @@ pub fn text(advice: Advice) -> Text {
   sections.join("\n")
 }
 
+spec fn are_plans_of(advice: Advice, night: Night, columns: [Column]) -> Bool {
+  compared = [
+    Column { title: "Usual shift", choices: night.machines.map(_ => Choice.running(0)) },
+    Column { title: "Old plan", choices: advice.old_plan },
+  ]
+
+  night == advice.night and match advice.recommended {
+    some(choices) => columns == compared + [Column { title: "Recommended", choices }]
+    none => columns == compared
+  }
+}
+
 table headline(has_plan: Bool, is_exhaustive: Bool) -> Str {
   true  | true  => "The recommended plan meets every limit, and no valid plan produces more."
   true  | false => "The recommended plan meets every limit. A more productive one may exist."
@@ -36,9 +70,16 @@ table headline(has_plan: Bool, is_exhaustive: Bool) -> Str {
 }
 
 fn production_table(night: Night, columns: [Column]) -> Text {
+  // Each plan's row has its production, and says "all met" exactly if the plan is valid.
+  claim any unicode.format_table(rows, _) returned printed {
+    printed == result and rows.size > 0 and has_totals(rows[1..], night, columns)
+  }
+
   usual_tonnes = plan.production(night, plan.usual_shift(night))
   var rows: List<List<Text>> = [["Plan", "Tonnes/h", "Kept", "Rules"]]
-  for column in columns {
+  for done, column in columns {
+    invariant rows.size == 1 + done and has_totals(rows[1..], night, columns[..done])
+
     tonnes = plan.production(night, column.choices)
     kept = if usual_tonnes == 0 { "-" } else { "{100 * tonnes / usual_tonnes}%" }
     rows.push([column.title, tonnes.with_commas(), kept, verdict(night, column.choices)])
@@ -47,7 +88,18 @@ fn production_table(night: Night, columns: [Column]) -> Text {
   unicode.format_table(rows, [:left, :right, :right])
 }
 
+spec fn has_totals(rows: [List<Text>], night: Night, columns: [Column]) -> Bool {
+  rows.size == columns.size and every at, column in columns {
+    rows[at] is [title, tonnes, _, rules]
+      and title == column.title
+      and tonnes == decimal_with_commas(rulebook.production(night, column.choices))
+      and (rules == "all met") == rulebook.is_valid(night, column.choices)
+  }
+}
+
 fn verdict(night: Night, choices: [Choice]) -> Text {
+  claim (result == "all met") == rulebook.is_valid(night, choices)
+
   if plan.is_valid(night, choices) { return "all met" }
   var faults = List<Text>(), homes_over = 0
   for home in 0..night.homes.size {
@@ -67,20 +119,36 @@ fn verdict(night: Night, choices: [Choice]) -> Text {
 }
 
 fn machine_table(night: Night, columns: [Column]) -> Text {
-  var rows: List<List<Text>> = [["Machine"]]
-  for column in columns { rows[0].push(column.title) }
-  for at, machine in night.machines {
-    var row: List<Text> = [
-      if machine.role is :truck(_) { "  {machine.name}" } else { machine.name },
-    ]
-    for column in columns {
-      row.push(plan.mode_of(night, column.choices, at)?.name else "parked")
-    }
-
-    rows.push(row)
+  // Every machine has a row, which names the mode that each plan really gives it.
+  claim any unicode.format_table(rows, _) returned printed {
+    printed == result
+      and rows.size == 1 + night.machines.size
+      and rows[0] == ["Machine"] + columns.map(column => column.title)
+      and every at in 0..night.machines.size { is_machine_row(rows[1 + at], night, columns, at) }
   }
 
+  var rows: List<List<Text>> = [["Machine"]]
+  rows[0].append(columns.map(column => column.title))
+  rows.append(List.filled_by(night.machines.size, at => machine_row(night, columns, at)))
   unicode.format_table(rows, [])
+}
+
+fn machine_row(night: Night, columns: [Column], at: Size) -> List<Text> {
+  claim is_machine_row(result, night, columns, at)
+
+  machine = night.machines[at]
+  var row: List<Text> = [if machine.role is :truck(_) { "  {machine.name}" } else { machine.name }]
+  row.append(columns.map(column => plan.mode_of(night, column.choices, at)?.name else "parked"))
+  row
+}
+
+spec fn is_machine_row(row: [Text], night: Night, columns: [Column], machine: Int) -> Bool {
+  name = night.machines.get(machine)?.name else return false
+  row.size == 1 + columns.size
+    and (row[0] == name or row[0] == "  {name}")
+    and every at, column in columns {
+      row[1 + at] == (rulebook.mode_of(night, column.choices, machine)?.name else "parked")
+    }
 }
 
 // Ranks the homes by their margins under the last plan, and shows the closest and any that are

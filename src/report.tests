@@ -47,3 +47,27 @@ test "a search that was cut short isn't reported as the best" {
 
   expect cut_short > 0
 }
+
+// Each pump is too loud for one home or the other if a second pump joins it.
+fn night_with_pumps(count: Int) -> Night {
+  modes: List<Mode> = [
+    Mode { name: "east", face: "east", tonnes: 0, levels: [33.0, 20.0] },
+    Mode { name: "west", face: "west", tonnes: 0, levels: [20.0, 33.0] },
+  ]
+
+  Night {
+    homes: [Home { name: "East", limit: 35.0 }, Home { name: "West", limit: 35.0 }],
+    machines: List.filled_by(count, at => Machine { name: "P{at}", role: :other(true), modes }),
+  }
+}
+
+test "a search that found no plan says so, and whether it was cut short" {
+  night = night_with_pumps(3)
+  old_choices = old_plan.loudest_first(night)
+  cut_short = text(Advice.new(night, old_choices, Effort { partial_plans: 1 }))
+  finished = text(Advice.new(night, old_choices))
+  expect cut_short.lines()[0] == "No plan that meets every limit was found, though one may exist."
+  expect finished.lines()[0]
+    == "No plan meets every limit. The machines that must run are too loud."
+  expect not cut_short.contains("Recommended") and not finished.contains("Recommended")
+}
