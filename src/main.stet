@@ -9,6 +9,7 @@ import ./night { Night }
 import ./old_module
 import ./old_plan
 import ./report
+import ./roster
 import ./site
 
 // Plans a night shift that meets the noise limit at every home.
@@ -19,6 +20,24 @@ data Options {
 Options is cli.Cli { site as "SITE" }
 
 fn main() -> u8 {
+  // All that's printed, apart from the help, is one report on the file that the user named.
+  claim never uses Stdout except [cli.read, cli.report, io.write_stdout]
+  claim io.write_stdout.calls.size <= 1
+  claim before io.write_stdout(printed) {
+    any cli.read<Options> returned options {
+      any plan_night(path) returned advice {
+        path == options.site.path() and printed == report.text(advice).bytes
+      }
+    }
+  }
+
+  // It exits with 0 exactly if it has printed a recommendation.
+  claim if succeeds {
+    (result == 0)
+      == (io.write_stdout returned _
+        and any plan_night returned advice { advice.recommended is not none })
+  }
+
   options = cli.read<Options>("quieter-night") catch e { return cli.report(e) }
   advice = plan_night(options.site.path()) catch failure {
     return match failure {
@@ -36,6 +55,17 @@ fn main() -> u8 {
 }
 
 fn plan_night(path: Path) -> Advice {
+  // The advice is about the site in this file, and its old plan is the old module's.
+  claim if succeeds {
+    any io.read(from) returned source {
+      from == path and any site.read(read_from) returned mine {
+        read_from == source and roster.is_night_at(result.night, mine)
+      }
+    }
+  }
+
+  claim if succeeds { old_plan.is_from_old_module(result.night, result.old_plan) }
+
   night = Night.predict(site.read(io.read(path)))
   Advice.new(night, old_plan.loudest_first(night))
 }

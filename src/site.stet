@@ -64,6 +64,13 @@ pub data Mistake { message: Text }
 
 // Reads a site, and checks that its names make sense. A misspelled field is refused too.
 pub fn read(source: [u8]) -> Site {
+  // Nothing is changed once it has been decoded.
+  claim if succeeds {
+    any json.decode_strict<Site>(text) returned decoded {
+      text == source and identical(result, decoded)
+    }
+  }
+
   site = json.decode_strict<Site>(source, accepts_non_finite: false) catch e {
     fail Mistake { message: "{e}" }
   }
