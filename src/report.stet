@@ -151,34 +151,64 @@ spec fn is_machine_row(row: [Text], night: Night, columns: [Column], machine: In
     }
 }
 
-// Ranks the homes by their margins under the last plan, and shows the closest and any that are
-// over.
 fn home_table(night: Night, columns: [Column]) -> Text {
-  last = columns[columns.size - 1].choices
-  margins = List.filled_by(night.homes.size, home => margin(night, last, home))
-  var homes = List.filled_by(night.homes.size, home => Size(home))
-  homes.sort_by(home => (margins[home] is none, margins[home] else 0))
-
-  var rows: List<List<Text>> = [["Home", "Limit"]]
-  for column in columns { rows[0].push(column.title) }
-  rows[0].push("Margin")
-  for rank, home in homes {
-    is_over = margins[home] is some(decibels) and decibels < 0
-    if rank >= homes_shown and not is_over { break }
-    var row: List<Text> = [night.homes[home].name, "{night.homes[home].limit}"]
-    for column in columns { row.push(level_cell(night, column.choices, home)) }
-    row.push(if margins[home] is some(decibels) { "{decibels}" } else { "-" })
-    rows.push(row)
+  // Each home that's picked has a row, which says "over" under any plan that breaks its limit.
+  claim any unicode.format_table(rows, _) returned printed {
+    result.ends_with(printed)
+      and rows.size > 0
+      and rows[0] == ["Home", "Limit"] + columns.map(column => column.title) + ["Margin"]
+      and any closest_homes(_, choices) returned homes {
+        choices == columns[columns.size - 1].choices
+          and rows.size == 1 + homes.size
+          and every rank, home in homes { is_home_row(rows[1 + rank], night, columns, home) }
+      }
   }
+
+  homes = closest_homes(night, columns[columns.size - 1].choices)
+  var rows: List<List<Text>> = [["Home", "Limit"]]
+  rows[0].append(columns.map(column => column.title))
+  rows[0].push("Margin")
+  rows.append(homes.map(home => home_row(night, columns, home)))
 
   var alignments = List.filled(rows[0].size, Align.right)
   alignments[0] = :left
-  "Homes closest to their limits ({rows.size - 1} of {homes.size}), in dB(A)\n"
+  "Homes closest to their limits ({homes.size} of {night.homes.size}), in dB(A)\n"
     + unicode.format_table(rows, alignments)
+}
+
+// Ranks the homes by their margins, and picks the closest and any that are over.
+fn closest_homes(night: Night, choices: [Choice]) -> List<Size> {
+  margins = List.filled_by(night.homes.size, home => margin(night, choices, home))
+  var homes = List.filled_by(night.homes.size, home => Size(home))
+  homes.sort_by(home => (margins[home] is none, margins[home] else 0))
+  homes_over = margins.count(each => each is some(decibels) and decibels < 0)
+  homes.truncate(max(homes_shown, homes_over))
+  homes
+}
+
+fn home_row(night: Night, columns: [Column], home: Size) -> List<Text> {
+  claim is_home_row(result, night, columns, home)
+
+  last_margin = margin(night, columns[columns.size - 1].choices, home)
+  var row: List<Text> = [night.homes[home].name, "{night.homes[home].limit}"]
+  row.append(columns.map(column => level_cell(night, column.choices, home)))
+  row.push(if last_margin is some(decibels) { "{decibels}" } else { "-" })
+  row
+}
+
+spec fn is_home_row(row: [Text], night: Night, columns: [Column], home: Int) -> Bool {
+  listener = night.homes.get(home) else return false
+  row.size == 3 + columns.size and row[0] == listener.name and every at, column in columns {
+    row[2 + at].starts_with("over ") or rulebook.meets_limit(night, column.choices, home)
+  }
 }
 
 // These two return none if every machine is parked.
 fn level_at(night: Night, choices: [Choice], home: Size) -> Level? {
+  // A printed level is above the limit exactly if the plan breaks that limit.
+  claim (result is some(level) and level > night.homes[home].limit)
+    == not rulebook.meets_limit(night, choices, home)
+
   sound.combined(plan.levels_at(night, choices, home))
 }
 
@@ -187,6 +217,8 @@ fn margin(night: Night, choices: [Choice], home: Size) -> sound.Decibels? {
 }
 
 fn level_cell(night: Night, choices: [Choice], home: Size) -> Text {
+  claim result.starts_with("over ") or rulebook.meets_limit(night, choices, home)
+
   level = level_at(night, choices, home) else return "silent"
   if level > night.homes[home].limit { "over {level}" } else { "{level}" }
 }

@@ -37,7 +37,61 @@ pub fn is_within(levels: [Level], limit: Level) -> Bool {
 // Returns the level of all these sounds together, or none for silence. It's the lowest limit that
 // they meet, so a printed level always agrees with `is_within`.
 pub fn combined(levels: [Level]) -> Level? {
+  claim (result is none) == levels.is_empty()
+  claim if result is some(total) {
+    every limit: Level { (total <= limit) == (total_share(levels, limit) <= whole) }
+  }
+
   var total: Level = try levels.max()
-  while not is_within(levels, total) { total += 0.1 }
+  prove every limit: Level {
+    if limit < total { total_share(levels, limit) > whole }
+  }
+
+  while not is_within(levels, total) {
+    invariant every limit: Level {
+      if limit < total { total_share(levels, limit) > whole }
+    }
+
+    total += 0.1
+  }
+
+  prove every limit: Level {
+    if total <= limit { total_share(levels, limit) <= whole }
+  } by {
+    a_higher_limit_is_easier(levels, total, limit)
+  }
+
   total
+}
+
+pub spec fn total_share(levels: [Level], limit: Level) -> Int {
+  levels.sum(level => share(level, limit))
+}
+
+proof fn a_higher_limit_is_easier(levels: [Level], low: Level, high: Level) {
+  require low <= high
+  claim total_share(levels, high) <= total_share(levels, low)
+
+  prove every level in levels { share(level, high) <= share(level, low) } by {
+    if level <= low and high.units - level.units < shares_below_limit.size {
+      shares_fall(low.units - level.units, high.units - level.units)
+    }
+  }
+}
+
+// The prover can't work the table out, so the build looks at it.
+const is_table_falling: Bool = is_falling(shares_below_limit)
+
+fn is_falling(shares: [Share]) -> Bool {
+  every deeper in 0..shares.size {
+    every tenths in 0..deeper { shares[deeper] <= shares[tenths] }
+  }
+}
+
+proof fn shares_fall(tenths: Int, deeper: Int) {
+  require 0 <= tenths <= deeper < shares_below_limit.size
+  claim shares_below_limit[deeper] <= shares_below_limit[tenths]
+
+  prove is_table_falling
+  prove is_falling(shares_below_limit)
 }
