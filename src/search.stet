@@ -15,11 +15,19 @@ pub data Effort { lineups: Int = 1000, partial_plans: Int = 500_000 }
 // If `is_exhaustive`, no valid plan produces more, and with no `choices` there's no valid plan.
 pub data Outcome { choices: List<Choice>?, is_exhaustive: Bool }
 
+// An amount of production, in tiny parts of a tonne. These are whole numbers, so that no rounding
+// error can rule out a better plan.
+type Worth = i128
+const tonne = 1_000_000_000_000_000_000
+
+// What one share of a home's limit is worth.
+type Price = Int where it >= 0
+
 // A crew, with what the crews after it could add. The shares are for each home.
 data Stage {
   crew: Crew,
-  profits: List<F64>,  // of each lineup, highest first
-  later_profit: F64,
+  profits: List<Worth>,  // of each lineup, highest first
+  later_profit: Worth,
   later_least_shares: List<Int>,
   later_most_shares: List<Int>,
 }
@@ -28,7 +36,7 @@ data Stage {
 data Partial { tonnes: Int, room: List<Int> }
 
 // Adds a lineup to one of the previous stage's partial plans.
-data Step { from: Size, lineup: Size, ceiling: F64 }
+data Step { from: Size, lineup: Size, ceiling: Worth }
 
 data Best { tonnes: Int = -1, choices: List<Choice>? = none }
 
@@ -53,21 +61,24 @@ pub fn best_plan(night: Night, effort: Effort = Effort {}) -> Outcome {
   }
 }
 
-fn price_of(shares: [Int], prices: [F64]) -> F64 {
-  var total = 0.0
-  for home, share in shares { total += prices[home] * F64(share) }
+fn worth_of(tonnes: Int) -> Worth { i128(tonnes) * tonne }
+
+fn price_of(shares: [Int], prices: [Price]) -> Worth {
+  var total: Worth = 0
+  for home, share in shares { total += i128(prices[home]) * share }
   total
 }
 
-fn profit(lineup: Lineup, prices: [F64]) -> F64 {
-  F64(lineup.tonnes) - price_of(lineup.shares, prices)
+fn profit(lineup: Lineup, prices: [Price]) -> Worth {
+  worth_of(lineup.tonnes) - price_of(lineup.shares, prices)
 }
 
 // Lets each crew pick its most profitable lineup, raises the price at the homes that are then over
 // their limits, lowers it at the others, and repeats with smaller and smaller changes.
-fn noise_prices(listed: [Crew], home_count: Int) -> List<F64> {
+fn noise_prices(listed: [Crew], home_count: Int) -> List<Price> {
   most_tonnes = listed.sum(crew => crew.lineups.map(lineup => lineup.tonnes).max() else 0)
-  var prices = List.filled(home_count, 0.0), change = 0.1 * F64(most_tonnes) / F64(whole)
+  var prices = List.filled(home_count, Price(0))
+  var change = 0.1 * F64(most_tonnes) * F64(tonne / whole)
   for _ in 0..500 {
     var excess = List.filled(home_count, -F64(whole))
     for crew in listed {
@@ -76,13 +87,14 @@ fn noise_prices(listed: [Crew], home_count: Int) -> List<F64> {
     }
 
     for home, price in prices {
-      if price == 0.0 { excess[home] = max(excess[home], 0.0) }
+      if price == 0 { excess[home] = max(excess[home], 0.0) }
     }
 
     length = excess.sum(over => over * over).sqrt()
     if length == 0.0 { break }
     for home, over in excess {
-      prices[home] = max(prices[home] + change * over / length, 0.0)
+      rise = (change * over / length).round().to_int() else panic("a change in price fits an Int")
+      prices[home] = max(prices[home] + rise, 0)
     }
 
     change *= 0.98
@@ -92,8 +104,8 @@ fn noise_prices(listed: [Crew], home_count: Int) -> List<F64> {
 }
 
 // The crews with the most lineups go first, which leaves the small ones to fill the gaps.
-fn stages_of(listed: [Crew], prices: [F64]) -> List<Stage> {
-  var stages = List<Stage>(), later_profit = 0.0
+fn stages_of(listed: [Crew], prices: [Price]) -> List<Stage> {
+  var stages = List<Stage>(), later_profit: Worth = 0
   var least = List.filled(prices.size, 0), most = List.filled(prices.size, 0)
   for unsorted in listed.sorted_by(crew => crew.lineups.size) {
     lineups = unsorted.lineups.sorted_by(lineup => -profit(lineup, prices))
@@ -119,12 +131,19 @@ fn stages_of(listed: [Crew], prices: [F64]) -> List<Stage> {
 }
 
 // Improves on `best` if it can. Returns whether the beam had room for every promising step.
-fn beam_search(night: Night, stages: [Stage], prices: [F64], width: Int, edit best: Best) -> Bool {
+fn beam_search(
+  night: Night,
+  stages: [Stage],
+  prices: [Price],
+  width: Int,
+  edit best: Best,
+) -> Bool {
   var beam: List<Partial> = [Partial { tonnes: 0, room: List.filled(prices.size, whole) }]
   var history = List<List<Step>>(), saw_all = true
   for stage in stages {
-    // A better plan has at least one more tonne. The other half is left for rounding errors.
-    (steps, were_all_kept) = stage.best_steps(beam, prices, width, floor: F64(best.tonnes) + 0.5)
+    // A better plan has at least one more tonne.
+    floor = worth_of(best.tonnes + 1) - 1
+    (steps, were_all_kept) = stage.best_steps(beam, prices, width, floor)
     if not were_all_kept { saw_all = false }
 
     // Identical crews reach the same partial plan in several ways.
@@ -154,13 +173,13 @@ fn Partial.after(self, lineup: Lineup) -> Partial {
 fn Stage.best_steps(
   self,
   beam: [Partial],
-  prices: [F64],
+  prices: [Price],
   width: Int,
-  floor: F64,
+  floor: Worth,
 ) -> (List<Step>, Bool) {
   var steps = Heap<Step>(), cutoff = floor, were_all_kept = true
   for from, partial in beam {
-    worth = F64(partial.tonnes) + price_of(partial.room, prices) + @later_profit
+    worth = worth_of(partial.tonnes) + price_of(partial.room, prices) + @later_profit
     for at, lineup in @crew.lineups {
       if worth + @profits[at] <= cutoff { break }  // This is never below the ceiling.
       ceiling = @ceiling(partial, lineup, prices) else continue
@@ -180,12 +199,12 @@ fn is_lower(a: Step, b: Step) -> Bool { a.ceiling < b.ceiling }
 
 // The most that a whole plan could produce after this step, or none if it would break a limit. Room
 // that the later crews can't use up is worth nothing.
-fn Stage.ceiling(self, partial: Partial, lineup: Lineup, prices: [F64]) -> F64? {
-  var total = F64(partial.tonnes + lineup.tonnes) + @later_profit
+fn Stage.ceiling(self, partial: Partial, lineup: Lineup, prices: [Price]) -> Worth? {
+  var total = worth_of(partial.tonnes + lineup.tonnes) + @later_profit
   for home, share in lineup.shares {
     room = partial.room[home] - share
     if room < @later_least_shares[home] { return none }
-    total += prices[home] * F64(min(room, @later_most_shares[home]))
+    total += i128(prices[home]) * min(room, @later_most_shares[home])
   }
 
   total
