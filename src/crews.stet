@@ -1,8 +1,11 @@
 // The first half of the search. A crew is a digger with its trucks, or a machine that works alone,
 // and a lineup is one way to run it. No lineup has a digger without its trucks, so any lineups can
 // be put together, and only their noise is left to check.
+part proofs/crews
+
 import ./night { Mode, Night }
 import ./plan { Choice }
+import ./rulebook
 import ./sound { whole }
 
 pub data Lineup {
@@ -18,11 +21,69 @@ pub data Crew {
   is_thinned: Bool = false,  // whether lineups that might be useful were left out
 }
 
+// What a crew does in some other plan, called the rival, which a lineup has to equal or beat.
+pub spec data Target { tonnes: Int, shares: List<Int>, trucks_missing: Int = 0 }
+
+pub spec fn meets(lineup: Lineup, target: Target) -> Bool {
+  lineup.tonnes >= target.tonnes
+    and lineup.trucks_missing <= target.trucks_missing
+    and lineup.shares.size == target.shares.size
+    and every home, share in lineup.shares { share <= target.shares[home] }
+}
+
+pub spec fn covers(lineups: [Lineup], target: Target) -> Bool {
+  any lineup in lineups { meets(lineup, target) }
+}
+
+// A crew is known by its leader, which is the machine in it that isn't a truck.
+pub spec fn Crew.leader(self) -> Int { @machines.first() else 0 }
+
+pub spec fn leader_of(night: Night, machine: Int) -> Int {
+  if night.machines.get(machine)?.role is some(:truck(digger)) { digger } else { machine }
+}
+
+pub spec fn is_leader(night: Night, machine: Int) -> Bool {
+  0 <= machine < night.machines.size and night.machines[machine].role is not :truck(_)
+}
+
+pub spec fn crew_share(night: Night, rival: [Choice], leader: Int, home: Int) -> Int {
+  range_list(0, night.machines.size).sum(at => {
+    if leader_of(night, at) == leader { rulebook.share_of(night, rival, at, home) } else { 0 }
+  })
+}
+
+pub spec fn target_for(night: Night, rival: [Choice], leader: Int) -> Target {
+  opaque
+  Target {
+    tonnes: rulebook.output_of(night, rival, leader),
+    shares: range_list(0, night.homes.size).map(home => crew_share(night, rival, leader, home)),
+  }
+}
+
+// However a valid plan runs this crew, one of the lineups produces as much, with no more noise.
+pub spec fn is_complete(lineups: [Lineup], night: Night, leader: Int) -> Bool {
+  every rival: List<Choice> {
+    if rulebook.is_valid(night, rival) { covers(lineups, target_for(night, rival, leader)) }
+  }
+}
+
 // Leaves out a lineup if it breaks a limit by itself, or if another is as good in every way. If
 // that leaves more than `max_lineups` for one of a digger's modes, it keeps a sample.
 pub fn list(night: Night, max_lineups: Int) -> List<Crew> {
+  claim result.map(crew => crew.leader())
+    == range_list(0, night.machines.size).filter(each => is_leader(night, each))
+  claim every crew in result {
+    crew.is_thinned or is_complete(crew.lineups, night, crew.leader())
+  }
+
   var crews = List<Crew>()
   for at, machine in night.machines {
+    invariant crews.map(crew => crew.leader())
+      == range_list(0, at).filter(each => is_leader(night, each))
+    invariant every crew in crews {
+      crew.is_thinned or is_complete(crew.lineups, night, crew.leader())
+    }
+
     match machine.role {
       :digger(needed) => crews.push(digging_crew(night, at, needed, max_lineups))
       :truck(_) => {}
@@ -34,68 +95,157 @@ pub fn list(night: Night, max_lineups: Int) -> List<Crew> {
 }
 
 fn lone_crew(night: Night, at: Size) -> Crew {
+  proved require at < night.machines.size and night.machines[at].role is :other(_)
+  claim result.leader() == at and is_complete(result.lineups, night, at)
+
   machine = night.machines[at]
   var lineups = List<Lineup>()
   if not machine.must_run() { lineups.push(all_parked(night, 1)) }
   for position, mode in machine.modes {
+    invariant machine.must_run() or covers(lineups, silence(night))
+    invariant every done in 0..position { covers(lineups, alone(night, machine.modes[done])) }
+
     shares = shares_of(night, mode)
     lineups.push(Lineup { choices: [:running(position)], tonnes: mode.tonnes, shares })
   }
 
+  proof lone_crew_is_complete(lineups, night, at)
+  proof valid_targets_fit(night, at)
   Crew { machines: [at], lineups: worth_keeping(lineups) }
 }
 
 fn digging_crew(night: Night, digger: Size, trucks_needed: Int, max_lineups: Int) -> Crew {
+  proved require needs(night, digger, trucks_needed)
+  claim result.leader() == digger
+  claim result.is_thinned or is_complete(result.lineups, night, digger)
+
   var trucks = List<Size>()
   for at, machine in night.machines {
+    invariant trucks == range_list(0, at).filter(each => hauls_for(night, each, digger))
+
     if machine.role == :truck(digger) { trucks.push(at) }
   }
 
   var finished: List<Lineup> = [all_parked(night, 1 + trucks.size)], is_thinned = false
-  for position, digging in night.machines[digger].modes {
-    shares = shares_of(night, digging)
-    var lineups: List<Lineup> = [
-      Lineup { choices: [:running(position)], shares, trucks_missing: trucks_needed },
-    ]
+  for position in 0..night.machines[digger].modes.size {
+    invariant covers(finished, silence(night))
+    invariant is_thinned
+      or every done in 0..position { keeps_up(finished, night, digger, done, trucks, 0) }
 
-    for done, truck in trucks {
-      lineups = with_truck(night, lineups, digging, truck)
-      lineups.retain(lineup => lineup.trucks_missing < trucks.size - done)
-      lineups = worth_keeping(lineups)
-      if lineups.size > max_lineups {
-        lineups = sample(lineups, max_lineups)
-        is_thinned = true
-      }
-    }
-
-    finished.append(lineups.filter(lineup => lineup.trucks_missing == 0))
+    (lineups, were_thinned) =
+      lineups_in_mode(night, digger, position, trucks, trucks_needed, max_lineups)
+    if were_thinned { is_thinned = true }
+    proof joining_keeps_up(finished, lineups, night, digger, trucks)
+    finished.append(lineups)
   }
 
+  prove if not is_thinned { is_complete(finished, night, digger) } by {
+    digging_crew_is_complete(finished, night, digger, trucks)
+  }
+
+  proof valid_targets_fit(night, digger)
   var machines = trucks
   machines.insert(0, digger)
   Crew { machines, lineups: worth_keeping(finished), is_thinned }
 }
 
+// Returns the lineups for one of a digger's modes, and whether they were thinned.
+fn lineups_in_mode(
+  night: Night,
+  digger: Size,
+  position: Size,
+  trucks: [Size],
+  trucks_needed: Int,
+  max_lineups: Int,
+) -> (List<Lineup>, Bool) {
+  proved require needs(night, digger, trucks_needed)
+  claim result.1 or keeps_up(result.0, night, digger, position, trucks, 0)
+
+  digging = night.machines[digger].modes[position]
+  shares = shares_of(night, digging)
+  var is_thinned = false
+  var lineups: List<Lineup> = [
+    Lineup { choices: [:running(position)], shares, trucks_missing: trucks_needed },
+  ]
+
+  proof a_digger_keeps_up(lineups, night, digger, position, trucks_needed)
+  for done, truck in trucks {
+    invariant is_thinned
+      or keeps_up(lineups, night, digger, position, trucks[..done], trucks.size - done)
+
+    spec shorter = lineups
+    lineups = with_truck(night, lineups, digging, truck)
+    spec extended = lineups
+    lineups = worth_keeping(can_finish(lineups, trucks.size - done - 1))
+    prove if not is_thinned {
+      keeps_up(lineups, night, digger, position, trucks[..done + 1], trucks.size - done - 1)
+    } by {
+      a_truck_keeps_up(shorter, extended, lineups, night, digger, position, trucks, done)
+    }
+
+    if lineups.size > max_lineups {
+      lineups = sample(lineups, max_lineups)
+      is_thinned = true
+    }
+  }
+
+  (can_finish(lineups, 0), is_thinned)
+}
+
+fn can_finish(take lineups: List<Lineup>, trucks_left: Int) -> List<Lineup> {
+  claim every target: Target {
+    if covers(old lineups, target) and target.trucks_missing <= trucks_left {
+      covers(result, target)
+    }
+  }
+
+  lineups.retain(lineup => lineup.trucks_missing <= trucks_left)
+  lineups
+}
+
 // Extends each lineup with each choice for one more truck.
 fn with_truck(night: Night, lineups: [Lineup], digging: Mode, truck: Size) -> List<Lineup> {
+  claim truck < night.machines.size
+  claim extends(result, lineups, night, digging, night.machines[truck].modes)
+
   var extended = lineups.map(lineup => Lineup { ..lineup, choices: lineup.choices + [:parked] })
   for position, hauling in night.machines[truck].modes {
+    invariant extends(extended, lineups, night, digging, night.machines[truck].modes[..position])
+
     if hauling.face != digging.face { continue }
-    added = shares_of(night, hauling)
-    for lineup in lineups {
-      extended.push(Lineup {
-        choices: lineup.choices + [:running(position)],
-        tonnes: min(lineup.tonnes + hauling.tonnes, digging.tonnes),
-        shares: List.filled_by(added.size, home => lineup.shares[home] + added[home]),
-        trucks_missing: max(lineup.trucks_missing - 1, 0),
-      })
-    }
+    more = with_hauling(night, lineups, digging, hauling, position)
+    proof joining_covers(extended, more)
+    extended.append(more)
   }
 
   extended
 }
 
+fn with_hauling(
+  night: Night,
+  lineups: [Lineup],
+  digging: Mode,
+  hauling: Mode,
+  position: Size,
+) -> List<Lineup> {
+  claim every target: Target {
+    if covers(lineups, target) and target.shares.size == night.homes.size == hauling.levels.size {
+      covers(result, plus_truck(target, night, digging, hauling))
+    }
+  }
+
+  added = shares_of(night, hauling)
+  lineups.map(lineup => Lineup {
+    choices: lineup.choices + [:running(position)],
+    tonnes: min(lineup.tonnes + hauling.tonnes, digging.tonnes),
+    shares: List.filled_by(added.size, home => lineup.shares[home] + added[home]),
+    trucks_missing: max(lineup.trucks_missing - 1, 0),
+  })
+}
+
 fn all_parked(night: Night, machine_count: Int) -> Lineup {
+  claim meets(result, silence(night))
+
   Lineup {
     choices: List.filled(machine_count, Choice.parked),
     shares: List.filled(night.homes.size, 0),
@@ -103,16 +253,32 @@ fn all_parked(night: Night, machine_count: Int) -> Lineup {
 }
 
 fn shares_of(night: Night, mode: Mode) -> List<Int> {
+  claim result.size == mode.levels.size
+  claim every home, share in result { share == mode_share(night, mode, home) }
+
   List.filled_by(mode.levels.size, at => Int(sound.share(mode.levels[at], night.homes[at].limit)))
 }
 
 fn worth_keeping(take lineups: List<Lineup>) -> List<Lineup> {
+  claim every target: Target {
+    if covers(old lineups, target) and fits(target) { covers(result, target) }
+  }
+
   lineups.retain(lineup => lineup.shares.all(share => share <= whole))
 
   // In this order, a lineup comes after any that's better.
   lineups.sort_by(lineup => (lineup.shares[..], -lineup.tonnes, lineup.trucks_missing))
   var kept = List<Lineup>()
-  for lineup in take lineups {
+  spec sorted = lineups
+  prove every target: Target {
+    if covers(old lineups, target) and fits(target) { covers(sorted, target) }
+  }
+
+  for done, lineup in take lineups {
+    invariant every target: Target {
+      if covers(sorted[..done], target) { covers(kept, target) }
+    }
+
     if kept.find_last_where(other => other.is_as_good_as(lineup)) is none { kept.push(lineup) }
   }
 
@@ -120,6 +286,13 @@ fn worth_keeping(take lineups: List<Lineup>) -> List<Lineup> {
 }
 
 fn Lineup.is_as_good_as(self, other: Lineup) -> Bool {
+  require @shares.size == other.shares.size
+  claim if result {
+    every target: Target {
+      if meets(other, target) { meets(self, target) }
+    }
+  }
+
   if @tonnes < other.tonnes or @trucks_missing > other.trucks_missing { return false }
   for home, share in @shares {
     if share > other.shares[home] { return false }
