@@ -1,5 +1,5 @@
-// Decides what to recommend. Nothing is proved about the search or the old module, so their plans
-// are checked here, and the claims say that no Advice can skip that check.
+// Decides what to recommend. The plans of the search and the old module aren't proved to be valid,
+// so they're checked here, and the claims say that no Advice can skip that check.
 import ./night { Night }
 import ./plan { Choice }
 import ./rulebook
@@ -18,6 +18,9 @@ pub type Advice {
   claim is_no_worse(@night, @recommended, @old_plan)
   claim is_no_worse(@night, @recommended, plan.usual_shift(@night))
 
+  // If the search wasn't cut short, no valid plan at all is more productive.
+  claim if @is_exhaustive { rulebook.is_best(@night, @recommended) }
+
 spec fn is_no_worse(night: Night, recommended: List<Choice>?, other: [Choice]) -> Bool {
   if not rulebook.is_valid(night, other) { return true }
   choices = recommended else return false
@@ -26,6 +29,12 @@ spec fn is_no_worse(night: Night, recommended: List<Choice>?, other: [Choice]) -
 
 pub fn Advice.new(night: Night, old_plan: [Choice], effort: Effort = Effort {}) -> Advice {
   claim result.night == night and result.old_plan == old_plan
+
+  // A usual shift that's valid is only changed for more production.
+  spec usual = plan.usual_shift(night)
+  claim if rulebook.is_valid(night, usual) and result.recommended is some(choices) {
+    choices == usual or rulebook.production(night, choices) > rulebook.production(night, usual)
+  }
 
   found = search.best_plan(night, effort)
   if found.choices is some(choices) and not plan.is_valid(night, choices) {
@@ -70,4 +79,19 @@ pub proof fn no_digger_works_alone(advice: Advice, digger: Size) {
       advice.night.machines[truck].role == :truck(digger) and choices[truck] != :parked
     }
   }
+}
+
+// Nobody is told that no plan exists when parking everything would do.
+pub proof fn silence_is_never_ruled_out(advice: Advice, all_parked: List<Choice>) {
+  require all_parked == advice.night.machines.map(_ => Choice.parked)
+  claim if advice.is_exhaustive and advice.recommended is none {
+    any machine in advice.night.machines { machine.role == :other(true) }
+  }
+
+  prove every home in 0..advice.night.homes.size {
+    rulebook.meets_limit(advice.night, all_parked, home)
+  }
+
+  prove rulebook.is_valid(advice.night, all_parked)
+    or not rulebook.has_one_mode_each(advice.night, all_parked)
 }

@@ -76,6 +76,8 @@ pub fn list(night: Night, max_lineups: Int) -> List<Crew> {
     crew.is_thinned or is_complete(crew.lineups, night, crew.leader())
   }
 
+  claim every crew in result { not (crew.is_thinned and crew.lineups.is_empty()) }
+
   var crews = List<Crew>()
   for at, machine in night.machines {
     invariant crews.map(crew => crew.leader())
@@ -116,7 +118,7 @@ fn lone_crew(night: Night, at: Size) -> Crew {
 
 fn digging_crew(night: Night, digger: Size, trucks_needed: Int, max_lineups: Int) -> Crew {
   proved require needs(night, digger, trucks_needed)
-  claim result.leader() == digger
+  claim result.leader() == digger and not result.lineups.is_empty()
   claim result.is_thinned or is_complete(result.lineups, night, digger)
 
   var trucks = List<Size>()

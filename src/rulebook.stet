@@ -69,3 +69,12 @@ pub spec fn output_of(night: Night, plan: [Choice], machine: Int) -> Int {
 pub spec fn production(night: Night, plan: [Choice]) -> Int {
   range_list(0, plan.size).sum(machine => output_of(night, plan, machine))
 }
+
+// No valid plan produces more than this one. If it's none, there's no valid plan at all.
+pub spec fn is_best(night: Night, plan: List<Choice>?) -> Bool {
+  every rival: List<Choice> {
+    if is_valid(night, rival) {
+      plan is some(choices) and production(night, rival) <= production(night, choices)
+    }
+  }
+}

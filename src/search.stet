@@ -4,9 +4,12 @@
 // more than each crew's best profit plus the price of all the noise that's allowed (a Lagrangian
 // bound). A beam search then adds one crew at a time, and keeps the partial plans with the highest
 // such ceilings. It's repeated with a wider beam until none that could win had to be dropped.
+part proofs/search
+
 import ./crews { Crew, Lineup }
 import ./night { Night }
 import ./plan { Choice }
+import ./rulebook
 import ./sound { whole }
 
 // Bounds the work by counts and not by the clock, so that the same night gets the same plan.
@@ -23,14 +26,14 @@ const tonne = 1_000_000_000_000_000_000
 // What one share of a home's limit is worth.
 type Price = Int where it >= 0
 
-// A crew, with what the crews after it could add. The shares are for each home.
 data Stage {
   crew: Crew,
   profits: List<Worth>,  // of each lineup, highest first
-  later_profit: Worth,
-  later_least_shares: List<Int>,
-  later_most_shares: List<Int>,
+  later: Outlook,        // for the crews after this one
 }
+
+// The most profit that some crews could add, and their least and most noise at each home.
+data Outlook { profit: Worth, least_shares: List<Int>, most_shares: List<Int> }
 
 // A plan for the first few crews. `room` is what's left of each home's limit.
 data Partial { tonnes: Int, room: List<Int> }
@@ -41,20 +44,25 @@ data Step { from: Size, lineup: Size, ceiling: Worth }
 data Best { tonnes: Int = -1, choices: List<Choice>? = none }
 
 pub fn best_plan(night: Night, effort: Effort = Effort {}) -> Outcome {
+  claim if result.is_exhaustive { rulebook.is_best(night, result.choices) }
+
   listed = crews.list(night, effort.lineups)
+  is_thinned = listed.any(crew => crew.is_thinned)
   if listed.any(crew => crew.lineups.is_empty()) {
     return Outcome { choices: none, is_exhaustive: true }  // A machine that must run is too loud.
   }
 
   prices = noise_prices(listed, night.homes.size)
   stages = stages_of(listed, prices)
+  proof if not is_thinned { every_valid_plan_can_be_reached(night, listed, stages) }
   max_width = effort.partial_plans.ceil_div(max(stages.size, 1))
   var best = Best {}, width = 1
   loop {
+    invariant best.is_real(night)
+
     saw_all = beam_search(night, stages, prices, width, edit best)
     if saw_all or width == max_width {
-      is_exhaustive = saw_all and not listed.any(crew => crew.is_thinned)
-      return Outcome { choices: best.choices, is_exhaustive }
+      return Outcome { choices: best.choices, is_exhaustive: saw_all and not is_thinned }
     }
 
     width = min(width * 8, max_width)
@@ -64,6 +72,9 @@ pub fn best_plan(night: Night, effort: Effort = Effort {}) -> Outcome {
 fn worth_of(tonnes: Int) -> Worth { i128(tonnes) * tonne }
 
 fn price_of(shares: [Int], prices: [Price]) -> Worth {
+  require shares.size == prices.size
+  claim result == cost(shares, prices)
+
   var total: Worth = 0
   for home, share in shares { total += i128(prices[home]) * share }
   total
@@ -76,6 +87,8 @@ fn profit(lineup: Lineup, prices: [Price]) -> Worth {
 // Lets each crew pick its most profitable lineup, raises the price at the homes that are then over
 // their limits, lowers it at the others, and repeats with smaller and smaller changes.
 fn noise_prices(listed: [Crew], home_count: Int) -> List<Price> {
+  claim result.size == home_count
+
   most_tonnes = listed.sum(crew => crew.lineups.map(lineup => lineup.tonnes).max() else 0)
   var prices = List.filled(home_count, Price(0))
   var change = 0.1 * F64(most_tonnes) * F64(tonne / whole)
@@ -105,29 +118,57 @@ fn noise_prices(listed: [Crew], home_count: Int) -> List<Price> {
 
 // The crews with the most lineups go first, which leaves the small ones to fill the gaps.
 fn stages_of(listed: [Crew], prices: [Price]) -> List<Stage> {
-  var stages = List<Stage>(), later_profit: Worth = 0
-  var least = List.filled(prices.size, 0), most = List.filled(prices.size, 0)
-  for unsorted in listed.sorted_by(crew => crew.lineups.size) {
-    lineups = unsorted.lineups.sorted_by(lineup => -profit(lineup, prices))
-    profits = lineups.map(lineup => profit(lineup, prices))
-    stages.push(Stage {
-      crew: Crew { ..unsorted, lineups },
-      profits,
-      later_profit,
-      later_least_shares: least,
-      later_most_shares: most,
-    })
+  claim are_sound(result, prices) and have_crews(result, listed)
 
-    later_profit += profits[0]
-    for home in 0..prices.size {
-      shares = lineups.map(lineup => lineup.shares[home]).sorted()
-      least[home] += shares[0]
-      most[home] += shares[shares.size - 1]
-    }
+  var stages = List<Stage>(), later = Outlook.of_nothing(prices.size)
+  in_order = listed.sorted_by(crew => crew.lineups.size)
+  for done, unsorted in in_order {
+    invariant are_sound(stages, prices) and later.is_sound(stages, prices)
+    invariant have_crews(stages, in_order[..done])
+
+    stage = Stage.new(unsorted, later, prices)
+    later = stage.outlook(prices)
+    proof one_more_stage_is_sound(stage, stages, later, prices)
+    proof one_more_crew(stage, stages, in_order, done)
+    stages.insert(0, stage)
   }
 
-  stages.reverse()
   stages
+}
+
+fn Outlook.of_nothing(home_count: Size) -> Outlook {
+  no_shares = List.filled(home_count, 0)
+  Outlook { profit: 0, least_shares: no_shares, most_shares: no_shares }
+}
+
+fn Stage.new(crew: Crew, later: Outlook, prices: [Price]) -> Stage {
+  claim result.has_crew(crew) and result.has_profits(prices) and result.later == later
+
+  lineups = crew.lineups.sorted_by(lineup => -profit(lineup, prices))
+  profits = lineups.map(lineup => profit(lineup, prices))
+  Stage { crew: Crew { ..crew, lineups }, profits, later }
+}
+
+// For this crew and the later ones together.
+fn Stage.outlook(self, prices: [Price]) -> Outlook {
+  require @later.least_shares.size == @later.most_shares.size == prices.size
+  claim @is_within(result, prices)
+
+  var least = @later.least_shares, most = @later.most_shares
+  for home in 0..prices.size {
+    invariant least.size == most.size == prices.size
+    invariant every later in home..prices.size {
+      least[later] == @later.least_shares[later] and most[later] == @later.most_shares[later]
+    }
+
+    invariant every done in 0..home { @is_between(least[done], most[done], done) }
+
+    shares = @crew.lineups.map(lineup => lineup.shares[home])
+    least[home] += shares.min() else panic("it has a lineup")
+    most[home] += shares.max() else panic("it has a lineup")
+  }
+
+  Outlook { profit: @later.profit + @profits[0], least_shares: least, most_shares: most }
 }
 
 // Improves on `best` if it can. Returns whether the beam had room for every promising step.
@@ -138,31 +179,61 @@ fn beam_search(
   width: Int,
   edit best: Best,
 ) -> Bool {
+  proved require are_sound(stages, prices) and best.is_real(night)
+  claim best.is_real(night)
+  claim every goal: Goal {
+    if result and goal.is_whole(prices.size) and can_reach(stages, goal) {
+      goal.tonnes <= best.tonnes
+    }
+  }
+
   var beam: List<Partial> = [Partial { tonnes: 0, room: List.filled(prices.size, whole) }]
   var history = List<List<Step>>(), saw_all = true
-  for stage in stages {
+  for done, stage in stages {
+    invariant if saw_all {
+      holds_every_winner(beam, stages, done, prices.size, best.tonnes)
+    }
+
     // A better plan has at least one more tonne.
     floor = worth_of(best.tonnes + 1) - 1
     (steps, were_all_kept) = stage.best_steps(beam, prices, width, floor)
     if not were_all_kept { saw_all = false }
 
-    // Identical crews reach the same partial plan in several ways.
-    var reached = Set<Partial>()
-    history.push(steps.filter(step => {
-      reached.add(beam[step.from].after(stage.crew.lineups[step.lineup]))
-    }))
+    (taken, next_beam) = stage.take_steps(beam, steps)
+    proof if saw_all {
+      no_winner_is_lost(beam, steps, next_beam, stages, done, prices, best.tonnes)
+    }
 
-    beam = reached.keys()
+    history.push(taken)
+    beam = next_beam
   }
 
   if beam.find_max_by(partial => partial.tonnes) is some(winner) {
-    best = Best { tonnes: beam[winner].tonnes, choices: retrace(night, stages, history, winner) }
+    choices = retrace(night, stages, history, winner)
+    tonnes = plan.production(night, choices)
+    if tonnes != beam[winner].tonnes { panic("the search's plan doesn't produce what it counted") }
+    if tonnes > best.tonnes { best = Best { tonnes, choices } }
   }
 
   saw_all
 }
 
+// Returns the partial plans that the steps lead to, and the step for each. Identical crews reach
+// the same one in several ways, and only the first is kept.
+fn Stage.take_steps(self, beam: [Partial], steps: [Step]) -> (List<Step>, List<Partial>) {
+  claim @has_taken(steps, beam, result.1)
+
+  var taken = List<Step>(), reached = Set<Partial>()
+  for step in steps {
+    if reached.add(beam[step.from].after(@crew.lineups[step.lineup])) { taken.push(step) }
+  }
+
+  (taken, reached.keys())
+}
+
 fn Partial.after(self, lineup: Lineup) -> Partial {
+  claim result.follows(self, lineup)
+
   Partial {
     tonnes: @tonnes + lineup.tonnes,
     room: List.filled_by(@room.size, home => @room[home] - lineup.shares[home]),
@@ -177,10 +248,30 @@ fn Stage.best_steps(
   width: Int,
   floor: Worth,
 ) -> (List<Step>, Bool) {
+  proved require @has_profits(prices)
+  claim if result.1 { @has_promising_steps(result.0, beam, prices, floor) }
+
   var steps = Heap<Step>(), cutoff = floor, were_all_kept = true
   for from, partial in beam {
-    worth = worth_of(partial.tonnes) + price_of(partial.room, prices) + @later_profit
+    invariant if were_all_kept {
+      cutoff == floor and @has_promising_steps(steps.items(), beam[..from], prices, floor)
+    }
+
+    worth = worth_of(partial.tonnes) + price_of(partial.room, prices) + @later.profit
     for at, lineup in @crew.lineups {
+      invariant if were_all_kept {
+        cutoff == floor and @has_promising_steps(steps.items(), beam[..from], prices, floor)
+      }
+
+      invariant if were_all_kept {
+        every done in 0..at {
+          if @is_promising(partial, @crew.lineups[done], prices, floor) {
+            has_step(steps.items(), from, done)
+          }
+        }
+      }
+
+      proof profits_limit_ceilings(self, partial, at, prices, floor)
       if worth + @profits[at] <= cutoff { break }  // This is never below the ceiling.
       ceiling = @ceiling(partial, lineup, prices) else continue
       if ceiling <= cutoff { continue }
@@ -200,11 +291,22 @@ fn is_lower(a: Step, b: Step) -> Bool { a.ceiling < b.ceiling }
 // The most that a whole plan could produce after this step, or none if it would break a limit. Room
 // that the later crews can't use up is worth nothing.
 fn Stage.ceiling(self, partial: Partial, lineup: Lineup, prices: [Price]) -> Worth? {
-  var total = worth_of(partial.tonnes + lineup.tonnes) + @later_profit
+  require lineup.shares.size == prices.size
+  claim if @leaves_room(partial, lineup, prices) {
+    result is some(ceiling) and ceiling == @exact_ceiling(partial, lineup, prices)
+  }
+
+  var total = worth_of(partial.tonnes + lineup.tonnes) + @later.profit
   for home, share in lineup.shares {
+    invariant total
+      == (partial.tonnes + lineup.tonnes) * tonne
+        + @later.profit
+        + range_list(0, home)
+          .sum(each => @later.worth_at(room_after(partial.room, lineup), prices, each))
+
     room = partial.room[home] - share
-    if room < @later_least_shares[home] { return none }
-    total += i128(prices[home]) * min(room, @later_most_shares[home])
+    if room < @later.least_shares[home] { return none }
+    total += i128(prices[home]) * min(room, @later.most_shares[home])
   }
 
   total

@@ -16,6 +16,14 @@ test "there's no plan if a machine that must run is too loud" {
   expect best_plan(small_night("18.9")) == Outcome { choices: none, is_exhaustive: true }
 }
 
+test "a machine that's too loud rules out every plan, even if another crew was thinned" {
+  var night = small_night("45")
+  night.machines[0].role = :digger(1)
+  night.machines[3].modes[0].levels[0] = 45.1
+  expect crews.list(night, 1)[0].is_thinned
+  expect best_plan(night, Effort { lineups: 1 }) == Outcome { choices: none, is_exhaustive: true }
+}
+
 test "there's no plan if two machines that must run are too loud together" {
   modes: List<Mode> = [Mode { name: "on", face: "sump", tonnes: 0, levels: [33.0] }]
   pump = Machine { name: "Pump", role: :other(true), modes }
