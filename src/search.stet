@@ -228,7 +228,7 @@ fn Stage.take_steps(self, beam: [Partial], steps: [Step]) -> (List<Step>, List<P
     if reached.add(beam[step.from].after(@crew.lineups[step.lineup])) { taken.push(step) }
   }
 
-  (taken, reached.keys())
+  (taken, reached.into_list())
 }
 
 fn Partial.after(self, lineup: Lineup) -> Partial {
@@ -306,6 +306,7 @@ fn Stage.ceiling(self, partial: Partial, lineup: Lineup, prices: [Price]) -> Wor
 
     room = partial.room[home] - share
     if room < @later.least_shares[home] { return none }
+    if prices[home] == 0 { continue }  // Most are, and this is quicker than a wide product.
     total += i128(prices[home]) * min(room, @later.most_shares[home])
   }
 
