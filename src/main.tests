@@ -1,4 +1,5 @@
 // These tests run the real main, and the real Python, on a simulated machine.
+import glue
 import server/scenarios { CommandResult, run_command, start_command }
 import ./old_module { OldModule }
 import ./samples { small_site, small_site_with }
@@ -71,6 +72,18 @@ test "a failure in the old module is reported, and no plan is printed" with scen
   OldModule.loudest_first.answer_next([])
   stderr = "quieter-night: the old Python module failed: "
     + "its plan doesn't have one choice for each machine\n"
+  expect_result(small_site, CommandResult { exit_code: 3, stderr })
+}
+
+test "an exception in the old module is reported, and no plan is printed" with scenarios {
+  exception = glue.LibraryError { message: "math domain error" }
+  if each(true, false) {
+    OldModule.predict.answer_next(exception)
+  } else {
+    OldModule.loudest_first.answer_next(exception)
+  }
+
+  stderr = "quieter-night: the old Python module failed: math domain error\n"
   expect_result(small_site, CommandResult { exit_code: 3, stderr })
 }
 

@@ -48,7 +48,7 @@ test "a search that was cut short isn't reported as the best" {
   expect cut_short > 0
 }
 
-// Each pump is too loud for one home or the other if a second pump joins it.
+// Each side of the mine has room for one pump, so three don't fit.
 fn night_with_pumps(count: Int) -> Night {
   modes: List<Mode> = [
     Mode { name: "east", face: "east", tonnes: 0, levels: [33.0, 20.0] },
@@ -70,4 +70,9 @@ test "a search that found no plan says so, and whether it was cut short" {
   expect finished.lines()[0]
     == "No plan meets every limit. The machines that must run are too loud."
   expect not cut_short.contains("Recommended") and not finished.contains("Recommended")
+}
+
+test "an old plan that parks a machine that must run is shown as broken" {
+  report = text(Advice.new(night_with_pumps(1), [:parked]))
+  expect report.contains("Old plan            0     -  BROKEN: P0 must run\n")
 }

@@ -58,3 +58,27 @@ test "a search that's cut short still keeps the rules, and admits it when it mis
 
   expect misses > 0
 }
+
+test "one tonne still decides when every machine produces about a million" {
+  for seed in 0..200 {
+    var night = model.random_night(u64(seed))
+    for edit machine in night.machines {
+      for edit mode in machine.modes { mode.tonnes = 1_000_000 - mode.tonnes % 3 }
+    }
+
+    outcome = best_plan(night)
+    expect outcome.is_exhaustive and tonnes_of(night, outcome) == model.most_tonnes(night)
+  }
+}
+
+test "no machine runs for nothing" {
+  for seed in 0..600 {
+    night = model.random_night(u64(seed))
+    choices = best_plan(night).choices else continue
+    for at, choice in choices {
+      var fewer = copy choices
+      fewer[at] = :parked
+      expect choice is :parked or model.tonnes(night, fewer) != model.tonnes(night, choices)
+    }
+  }
+}

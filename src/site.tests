@@ -41,6 +41,34 @@ test "a bad value is refused, with where it is" {
     .contains("needs at least one home")
 }
 
+test "each range takes its ends, and nothing beyond them" {
+  (field, usual, inside, outside) = each(
+    (`"limit": `, "40", ["0", "200"], ["-0.1", "200.1"]),
+    (`"shielding": `, "6", ["0", "200"], ["-0.1", "200.1"]),
+    (`"sound_power": `, "96", ["0", "200"], ["-0.1", "200.1"]),
+    (`"tonnes_per_hour": `, "700", ["0", "1000000"], ["0.5", "1000001"]),
+    (`"wind_from": `, "270", ["0", "360"], ["-0.1", "360.1"]),
+    (`"wind_speed": `, "0", ["0", "100"], ["-0.1", "100.1"]),
+    (`"east": `, "1000", ["-1e8", "1e8"], ["-100000001", "100000001"]),
+    (`"north": `, "0", ["-1e8", "1e8"], ["-100000001", "100000001"]),
+  )
+
+  for value in inside {
+    expect mistake_with(field + usual, field + value) == "no mistake"
+  }
+
+  for value in outside {
+    expect mistake_with(field + usual, field + value) != "no mistake"
+  }
+}
+
+test "a digger's and another machine's places are checked too" {
+  expect mistake_with(`"full", "place": "top"`, `"full", "place": "Top"`)
+    == `EX1 works at "Top", which isn't in the places`
+  expect mistake_with(`"on", "place": "floor"`, `"on", "place": "sump"`)
+    == `Pump works at "sump", which isn't in the places`
+}
+
 // Their modes would go unchecked, since each is checked under a truck's name.
 test "a group of trucks can't be empty" {
   expect mistake_with(`["T1", "T2"]`, "[]").contains("needs at least one name")

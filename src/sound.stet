@@ -24,6 +24,11 @@ fn share_at_depth(tenths: Int) -> Share {
 pub fn share(level: Level, limit: Level) -> Share {
   claim if level > limit { result > whole }
 
+  // The rulebook calls this too, so it's pinned to the table, whose values are tested.
+  claim if level <= limit {
+    result == (shares_below_limit.get(limit.units - level.units) else 1)
+  }
+
   if level > limit { return whole + 1 }
   tenths = limit.units - level.units
   if tenths < shares_below_limit.size { shares_below_limit[tenths] } else { 1 }
