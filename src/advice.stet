@@ -91,7 +91,4 @@ pub proof fn silence_is_never_ruled_out(advice: Advice, all_parked: List<Choice>
   prove every home in 0..advice.night.homes.size {
     rulebook.meets_limit(advice.night, all_parked, home)
   }
-
-  prove rulebook.is_valid(advice.night, all_parked)
-    or not rulebook.has_one_mode_each(advice.night, all_parked)
 }

@@ -80,12 +80,6 @@ pub fn list(night: Night, max_lineups: Int) -> List<Crew> {
 
   var crews = List<Crew>()
   for at, machine in night.machines {
-    invariant crews.map(crew => crew.leader())
-      == range_list(0, at).filter(each => is_leader(night, each))
-    invariant every crew in crews {
-      crew.is_thinned or is_complete(crew.lineups, night, crew.leader())
-    }
-
     match machine.role {
       :digger(needed) => crews.push(digging_crew(night, at, needed, max_lineups))
       :truck(_) => {}
@@ -104,9 +98,6 @@ fn lone_crew(night: Night, at: Size) -> Crew {
   var lineups = List<Lineup>()
   if not machine.must_run() { lineups.push(all_parked(night, 1)) }
   for position, mode in machine.modes {
-    invariant machine.must_run() or covers(lineups, silence(night))
-    invariant every done in 0..position { covers(lineups, alone(night, machine.modes[done])) }
-
     shares = shares_of(night, mode)
     lineups.push(Lineup { choices: [:running(position)], tonnes: mode.tonnes, shares })
   }
@@ -123,21 +114,17 @@ fn digging_crew(night: Night, digger: Size, trucks_needed: Int, max_lineups: Int
 
   var trucks = List<Size>()
   for at, machine in night.machines {
-    invariant trucks == range_list(0, at).filter(each => hauls_for(night, each, digger))
-
     if machine.role == :truck(digger) { trucks.push(at) }
   }
 
   var finished: List<Lineup> = [all_parked(night, 1 + trucks.size)], is_thinned = false
   for position in 0..night.machines[digger].modes.size {
-    invariant covers(finished, silence(night))
     invariant is_thinned
       or every done in 0..position { keeps_up(finished, night, digger, done, trucks, 0) }
 
     (lineups, were_thinned) =
       lineups_in_mode(night, digger, position, trucks, trucks_needed, max_lineups)
     if were_thinned { is_thinned = true }
-    proof joining_keeps_up(finished, lineups, night, digger, trucks)
     finished.append(lineups)
   }
 
@@ -145,7 +132,6 @@ fn digging_crew(night: Night, digger: Size, trucks_needed: Int, max_lineups: Int
     digging_crew_is_complete(finished, night, digger, trucks)
   }
 
-  proof valid_targets_fit(night, digger)
   var machines = trucks
   machines.insert(0, digger)
   Crew { machines, lineups: worth_keeping(finished), is_thinned }
@@ -170,7 +156,6 @@ fn lineups_in_mode(
     Lineup { choices: [:running(position)], shares, trucks_missing: trucks_needed },
   ]
 
-  proof a_digger_keeps_up(lineups, night, digger, position, trucks_needed)
   for done, truck in trucks {
     invariant is_thinned
       or keeps_up(lineups, night, digger, position, trucks[..done], trucks.size - done)
@@ -216,7 +201,6 @@ fn with_truck(night: Night, lineups: [Lineup], digging: Mode, truck: Size) -> Li
 
     if hauling.face != digging.face { continue }
     more = with_hauling(night, lineups, digging, hauling, position)
-    proof joining_covers(extended, more)
     extended.append(more)
   }
 
@@ -272,9 +256,6 @@ fn worth_keeping(take lineups: List<Lineup>) -> List<Lineup> {
   lineups.sort_by(lineup => (lineup.shares[..], -lineup.tonnes, lineup.trucks_missing))
   var kept = List<Lineup>()
   spec sorted = lineups
-  prove every target: Target {
-    if covers(old lineups, target) and fits(target) { covers(sorted, target) }
-  }
 
   for done, lineup in take lineups {
     invariant every target: Target {

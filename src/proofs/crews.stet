@@ -107,51 +107,6 @@ spec fn keeps_up(
   }
 }
 
-proof fn joining_covers(first: [Lineup], second: [Lineup]) {
-  claim every target: Target {
-    if covers(first, target) or covers(second, target) { covers(first + second, target) }
-  }
-}
-
-proof fn joining_keeps_up(
-  first: [Lineup],
-  second: [Lineup],
-  night: Night,
-  digger: Int,
-  trucks: [Size],
-) {
-  claim if covers(first, silence(night)) { covers(first + second, silence(night)) }
-  claim every position: Int {
-    if keeps_up(first, night, digger, position, trucks, 0)
-        or keeps_up(second, night, digger, position, trucks, 0) {
-      keeps_up(first + second, night, digger, position, trucks, 0)
-    }
-  }
-
-  joining_covers(first, second)
-}
-
-proof fn a_digger_keeps_up(
-  lineups: [Lineup],
-  night: Night,
-  digger: Size,
-  position: Size,
-  trucks_needed: Int,
-) {
-  require needs(night, digger, trucks_needed), position < night.machines[digger].modes.size
-  require lineups is [only]
-    and only.tonnes == 0
-    and only.trucks_missing == trucks_needed
-    and only.shares == alone(night, night.machines[digger].modes[position]).shares
-  claim every trucks_left: Int { keeps_up(lineups, night, digger, position, [], trucks_left) }
-
-  prove every rival: List<Choice> {
-    if runs_in(rival, digger, position) {
-      meets(lineups[0], target_so_far(night, rival, digger, []))
-    }
-  }
-}
-
 // Whether any lineup that meets `hard` meets `easy` too.
 spec fn is_as_hard(hard: Target, easy: Target) -> Bool {
   hard.tonnes >= easy.tonnes
@@ -182,8 +137,6 @@ proof fn one_more_truck(
     is_as_hard(earlier, later)
   }
 
-  unfold target_so_far(night, rival, digger, trucks[..done])
-  unfold target_so_far(night, rival, digger, trucks[..done + 1])
   prove every home in 0..night.homes.size {
     later.shares[home] == earlier.shares[home] + rulebook.share_of(night, rival, trucks[done], home)
   }
@@ -223,13 +176,6 @@ proof fn a_truck_keeps_up(
     }
   } by {
     one_more_truck(night, rival, digger, digging, trucks, done)
-    earlier = target_so_far(night, rival, digger, trucks[..done])
-    prove covers(shorter, earlier)
-    prove covers(extended, earlier)
-    if rulebook.serves(night, rival, trucks[done], digger)
-        and rulebook.mode_of(night, rival, trucks[done]) is some(hauling) {
-      prove covers(extended, plus_truck(earlier, night, digging, hauling))
-    }
   }
 }
 
@@ -237,16 +183,12 @@ proof fn a_valid_target_fits(night: Night, rival: [Choice], leader: Int) {
   require rulebook.is_valid(night, rival)
   claim fits(target_for(night, rival, leader))
 
-  prove every home in 0..night.homes.size { crew_share(night, rival, leader, home) <= whole } by {
-    prove rulebook.meets_limit(night, rival, home)
-  }
+  prove every home in 0..night.homes.size { crew_share(night, rival, leader, home) <= whole }
 }
 
 proof fn valid_targets_fit(night: Night, leader: Int) {
   claim every rival: List<Choice> {
     if rulebook.is_valid(night, rival) { fits(target_for(night, rival, leader)) }
-  } by {
-    a_valid_target_fits(night, rival, leader)
   }
 }
 
@@ -275,7 +217,6 @@ proof fn a_leader_alone_is_as_hard(night: Night, rival: [Choice], leader: Size) 
     none => is_as_hard(silence(night), target_for(night, rival, leader))
   }
 
-  unfold target_for(night, rival, leader)
   prove every home in 0..night.homes.size {
     crew_share(night, rival, leader, home) >= rulebook.share_of(night, rival, leader, home)
   } by {
@@ -350,8 +291,6 @@ proof fn digging_crew_is_complete(lineups: [Lineup], night: Night, digger: Size,
       all_its_trucks_are_as_hard(night, rival, digger, trucks)
       a_valid_target_fits(night, rival, digger)
       prove keeps_up(lineups, night, digger, position, trucks, 0)
-      prove fits(target_so_far(night, rival, digger, trucks))
-      prove covers(lineups, target_so_far(night, rival, digger, trucks))
     } else {
       a_leader_alone_is_as_hard(night, rival, digger)
     }

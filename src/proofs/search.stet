@@ -127,7 +127,6 @@ proof fn one_more_stage_is_sound(stage: Stage, stages: [Stage], outlook: Outlook
   claim are_sound([stage] + stages, prices)
   claim outlook.is_sound([stage] + stages, prices)
 
-  prove every at in 0..=stages.size { ([stage] + stages)[at + 1..] == stages[at..] }
   prove every goal: Goal {
     if goal.room.size == prices.size and can_reach([stage] + stages, goal) {
       outlook.allows(goal, prices)
@@ -221,12 +220,6 @@ proof fn a_profit_limits_a_ceiling(
   claim stage.later.room_worth(room_after(partial.room, lineup), prices)
       + cost(lineup.shares, prices)
     <= cost(partial.room, prices)
-
-  prove every home in 0..prices.size {
-    stage.later.worth_at(room_after(partial.room, lineup), prices, home)
-        + (prices.get(home) else 0) * at_home(lineup.shares, home)
-      <= (prices.get(home) else 0) * at_home(partial.room, home)
-  }
 }
 
 proof fn profits_limit_ceilings(
@@ -268,12 +261,13 @@ proof fn a_winner_moves_on(
 
   left = goal.left_by(beam[from])
   lineups = stages[0].crew.lineups
+
+  // The outlook allows for the rest of the winning plan, so its next step is promising and is
+  // taken.
   if lineups.find_where(lineup => can_reach(stages[1..], left.after(lineup))) is some(at) {
     prove stages[0].later.allows(left.after(lineups[at]), prices)
     prove stages[0].is_promising(beam[from], lineups[at], prices, (to_beat + 1) * tonne - 1)
-    prove has_step(steps, from, at)
     prove any next in next_beam { next.follows(beam[from], lineups[at]) }
-    prove any next in next_beam { goal.left_by(next) == left.after(lineups[at]) }
   }
 }
 
@@ -292,7 +286,6 @@ proof fn no_winner_is_lost(
   require stages[done].has_taken(steps, beam, next_beam)
   claim holds_every_winner(next_beam, stages, done + 1, prices.size, to_beat)
 
-  prove stages[done..][1..] == stages[done + 1..]
   prove every goal: Goal {
     if goal.is_whole(prices.size) and goal.tonnes > to_beat and can_reach(stages, goal) {
       any next in next_beam {
@@ -347,9 +340,6 @@ proof fn complete_stages_keep_up(night: Night, rival: List<Choice>, stages: [Sta
 
   if stages.first() is some(stage) {
     target = crews.target_for(night, rival, stage.crew.leader())
-    unfold crews.target_for(night, rival, stage.crew.leader())
-    prove crews.covers(stage.crew.lineups, target)
-    prove leaders == [stage.crew.leader()] + stages[1..].map(each => each.crew.leader())
     if stage.crew.lineups.first_where(each => crews.meets(each, target)) is some(lineup) {
       complete_stages_keep_up(night, rival, stages[1..], goal.after(lineup))
     }
@@ -388,16 +378,6 @@ proof fn no_share_is_counted_twice(night: Night, rival: [Choice], home: Int, end
 proof fn some_machines_meet_the_limit(night: Night, rival: [Choice], home: Int, end: Int) {
   require rival.size == night.machines.size, rulebook.meets_limit(night, rival, home)
   claim share_led_below(night, rival, home, end) <= whole
-
-  sum_le(
-    range_list(0, night.machines.size),
-    at => if crews.leader_of(night, at) < end {
-      rulebook.share_of(night, rival, at, home)
-    } else {
-      0
-    },
-    at => rulebook.share_of(night, rival, at, home),
-  )
 }
 
 proof fn a_valid_plan_can_be_reached(night: Night, rival: List<Choice>, stages: [Stage]) {
