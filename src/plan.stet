@@ -108,7 +108,7 @@ pub fn production(night: Night, plan: [Choice]) -> Int {
   total
 }
 
-fn output_of(night: Night, plan: [Choice], machine: Size) -> Int {
+pub fn output_of(night: Night, plan: [Choice], machine: Size) -> Int {
   claim result == rulebook.output_of(night, plan, machine)
 
   mode = mode_of(night, plan, machine) else return 0

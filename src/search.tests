@@ -71,10 +71,11 @@ test "one tonne still decides when every machine produces about a million" {
   }
 }
 
-test "no machine runs for nothing" {
+test "no machine runs for nothing, even if the search was cut short" {
+  effort = each(Effort {}, Effort { lineups: 1 }, Effort { partial_plans: 1 })
   for seed in 0..600 {
     night = model.random_night(u64(seed))
-    choices = best_plan(night).choices else continue
+    choices = best_plan(night, effort).choices else continue
     for at, choice in choices {
       var fewer = copy choices
       fewer[at] = :parked
