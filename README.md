@@ -4,7 +4,7 @@ home, and keeps as much production as it can. The old Python module still predic
 its loudest-first plan is printed beside the new one.
 
 **legacy/mine_noise.py is an uncalibrated stand-in for the mine's own module.** Replace it, and
-adjust the two calls in src/old_module.py, before you rely on a plan.
+adjust the two calls in src/old_module.py and in test/'s scripts, before you rely on a plan.
 
 ## Running it
 Building needs Python 3.11 or later and a C compiler. Ship the whole of out/.
@@ -22,8 +22,10 @@ It prints this, and then each machine's mode in each plan and the homes closest 
     Old plan          700   17%  all met
     Recommended     2,230   55%  all met
 
-From about 60 machines, the search may stop before it has ruled out a better plan, and the first
-line then says so. 160 machines and 60 homes take about a second, and 1,600 and 400 about a minute.
+The search may stop before it has ruled out a better plan, and the first line then says so. That
+depends on the modes and the homes too, so no number of machines is safe. On made-up mines with four
+modes a machine and 20 homes, it stopped early on none of 20 with 27 machines, and on 5 of 20 with
+36. 160 machines and 60 homes take about a second, and 1,600 and 400 about a minute.
 
 It exits with 0 if it recommends a plan, 1 if it found none, 2 for bad input, 3 if the Python module
 fails, and 4 if the report can't be written.
@@ -52,17 +54,35 @@ check can't be skipped, and that it accepts exactly the plans in which:
 - each machine has exactly one mode, and none that must run is parked
 - each working digger has the trucks that it needs, loading where it digs.
 
-**Proved,** whatever the search and the old module propose:
+**Proved,** for a run that finishes, whatever the old module answers:
+- The mine that's planned is the one decoded from the file: the same homes, limits, machines, modes,
+  tonnes, trucks needed and machines that must run.
+- src/old_module.py is asked with that site's own numbers, and its predictions and its plan are used
+  as it gives them.
 - If the old plan or the usual shift is valid, a plan is recommended that produces at least as much.
+  A valid usual shift is only changed for more production.
 - In a recommended plan, no single machine is predicted above a home's limit, and no digger works
   with all of its trucks parked.
+- The first line is true, for a mine of any size. It speaks of a recommended plan exactly if there
+  is one. If it says that no valid plan produces more, none does. If it says "No plan meets every
+  limit", there's no valid plan, and some machine must run.
+- The tables' cells give each plan's real tonnes and each machine's real mode, under the right
+  title. They say "all met" exactly for a valid plan, and "over" wherever a plan breaks the limit of
+  a home that's listed.
+- A report that's printed is for the file that was named, and the exit code after planning is 0
+  exactly if a recommendation was written.
 
 **Only tested:**
-- Turning decibels into energy, which the proofs take as given. Every value in its table is compared
-  with exact arithmetic.
-- That the search finds the best plan when it says so, or that there's none. It's compared with
-  trying every plan, on 600 small nights.
-- Reading the file, the calls to Python and the printed report. A script also rechecks the printed
-  plan for a large mine.
+- Turning decibels into energy. The proofs use a table of energies, rounded up, and every value in
+  it is compared with exact arithmetic.
+- Decoding the JSON, and refusing a bad site.
+- The Python in src/old_module.py. test/glue.py checks each number that it hands to the old module,
+  and back.
+- The rest of the report: its layout, "Kept", what follows "BROKEN", which homes are listed, and
+  their printed limits, levels and margins. test/report.py works out every cell afresh for 100 mines.
+- That a run finishes without a panic, and how often the search stops early. test/best.py counts
+  that on 80 mines of 14 to 36 machines, and checks each plan that's called the best against a
+  separate exact search.
+- That the search's plan runs no machine for nothing.
 
 Nothing here shows that the predictions match the real sound at a home.
