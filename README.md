@@ -65,7 +65,8 @@ check can't be skipped, and that it accepts exactly the plans in which:
   with all of its trucks parked.
 - The first line is true, for a mine of any size. It speaks of a recommended plan exactly if there
   is one. If it says that no valid plan produces more, none does. If it says "No plan meets every
-  limit", there's no valid plan, and some machine must run.
+  limit", there's no valid plan, and some machine must run. That the search's plan produces the
+  tonnes that it counted is checked on every run.
 - The tables' cells give each plan's real tonnes and each machine's real mode, under the right
   title. They say "all met" exactly for a valid plan, and "over" wherever a plan breaks the limit of
   a home that's listed.
