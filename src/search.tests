@@ -1,6 +1,7 @@
 import ./model
 import ./night { Home, Machine, Mode }
 import ./samples { small_night }
+import ./sound { Decibels }
 
 fn tonnes_of(night: Night, outcome: Outcome) -> Int? {
   model.tonnes(night, try outcome.choices) else panic("the plan breaks a rule")
@@ -82,4 +83,28 @@ test "no machine runs for nothing, even if the search was cut short" {
       expect choice is :parked or model.tonnes(night, fewer) != model.tonnes(night, choices)
     }
   }
+}
+
+// At either sump, the pump uses most of one home's limit and almost none of the other's.
+test "a large mine leaves room for a pump that must run at one of two sumps" {
+  var machines = List.filled_by(60, at => Machine {
+    name: "Dozer {at}",
+    role: :other(false),
+    modes: List.filled_by(2, gear => Mode {
+      name: "gear {gear}",
+      face: "dump",
+      tonnes: 100 + 50 * gear + at,
+      levels: [Decibels(20 + 3 * gear + at % 3), Decibels(20 + 3 * gear + at % 4)],
+    }),
+  })
+
+  sumps: List<Mode> = [
+    Mode { name: "east", face: "east", tonnes: 0, levels: [39.0, 20.0] },
+    Mode { name: "west", face: "west", tonnes: 0, levels: [20.0, 39.0] },
+  ]
+
+  machines.push(Machine { name: "Pump", role: :other(true), modes: sumps })
+  homes: List<Home> = [Home { name: "East", limit: 40.0 }, Home { name: "West", limit: 40.0 }]
+  night = Night { homes, machines }
+  expect tonnes_of(night, best_plan(night)) is some(tonnes) and tonnes > 0
 }
