@@ -108,3 +108,18 @@ test "a large mine leaves room for a pump that must run at one of two sumps" {
   night = Night { homes, machines }
   expect tonnes_of(night, best_plan(night)) is some(tonnes) and tonnes > 0
 }
+
+// Whatever else is at the mine can be parked, so it mustn't stand in the way.
+test "a search with room for each way to run the machines that must run finds a plan if any" {
+  for seed in 0..2000 {
+    night = model.random_night(u64(seed))
+    var ways = 1
+    for machine in night.machines {
+      if machine.must_run() { ways *= machine.modes.size }
+    }
+
+    crew_count = night.machines.count(machine => machine.role is not :truck(_))
+    outcome = best_plan(night, Effort { lineups: 1, partial_plans: ways * max(crew_count, 1) })
+    expect (tonnes_of(night, outcome) is none) == (model.most_tonnes(night) is none)
+  }
+}
