@@ -24,7 +24,7 @@ It prints this, and then each machine's mode in each plan and the homes closest 
 
 The search may stop before it has ruled out a better plan, and the first line then says so. That
 depends on the modes and the homes too, so no number of machines is safe. On made-up mines with four
-modes a machine and 20 homes, it stopped early on none of 20 with 27 machines, and on 5 of 20 with
+modes a machine and 20 homes, it stopped early on none of 20 with 27 machines, and on 4 of 20 with
 36. 160 machines and 60 homes take about a second, and 1,600 and 400 about a minute.
 
 It exits with 0 if it recommends a plan, 1 if it found none, 2 for bad input, 3 if the Python module

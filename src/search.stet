@@ -53,7 +53,7 @@ pub fn best_plan(night: Night, effort: Effort = Effort {}) -> Outcome {
   }
 
   prices = noise_prices(listed, night.homes.size)
-  stages = stages_of(listed, prices)
+  stages = stages_of(night, listed, prices)
   proof if not is_thinned { every_valid_plan_can_be_reached(night, listed, stages) }
   max_width = effort.partial_plans.ceil_div(max(stages.size, 1))
   var best = Best {}, width = 1
@@ -116,12 +116,15 @@ fn noise_prices(listed: [Crew], home_count: Int) -> List<Price> {
   prices
 }
 
-// The crews with the most lineups go first, which leaves the small ones to fill the gaps.
-fn stages_of(listed: [Crew], prices: [Price]) -> List<Stage> {
+// The machines that must run go first. Any partial plan that has them can be finished by parking
+// the rest, so the beam can't fill up with dead ends. Then come the crews with the most lineups,
+// which leaves the small ones to fill the gaps.
+fn stages_of(night: Night, listed: [Crew], prices: [Price]) -> List<Stage> {
   claim are_sound(result, prices) and have_crews(result, listed)
 
   var stages = List<Stage>(), later = Outlook.of_nothing(prices.size)
-  in_order = listed.sorted_by(crew => crew.lineups.size)
+  in_order =
+    listed.sorted_by(crew => (night.machines[crew.machines[0]].must_run(), crew.lineups.size))
   for done, unsorted in in_order {
     invariant are_sound(stages, prices) and later.is_sound(stages, prices)
     invariant have_crews(stages, in_order[..done])

@@ -114,4 +114,4 @@ if __name__ == "__main__":
     # These have 14, 20, 27 and 36 machines. README.md gives how often the search stops early.
     shapes = [(2, 4, 4, 10), (3, 4, 5, 12), (3, 6, 6, 20), (4, 6, 8, 20)]
     stopped_early = [sum(not is_called_best(make_site(seed, *shape)) for seed in range(20)) for shape in shapes]
-    assert stopped_early == [0, 0, 0, 5], stopped_early
+    assert stopped_early == [0, 0, 0, 4], stopped_early
