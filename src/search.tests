@@ -123,3 +123,22 @@ test "a search with room for each way to run the machines that must run finds a 
     expect (tonnes_of(night, outcome) is none) == (model.most_tonnes(night) is none)
   }
 }
+
+// Each short cut hauls a little more, and takes one home over its limit.
+test "a digger isn't parked if it can work with all of its trucks slowed" {
+  homes = List.filled_by(6, at => Home { name: "home {at}", limit: 40.0 })
+  var hauling = List.filled_by(homes.size, near => Mode {
+    name: "short cut {near}",
+    face: "top",
+    tonnes: 320,
+    levels: List.filled_by(homes.size, at => if at == near { 30.0 } else { 29.0 }),
+  })
+
+  hauling.push(Mode { name: "slow", face: "top", tonnes: 300, levels: homes.map(_ => 29.0) })
+  digging = Mode { name: "full", face: "top", tonnes: 4000, levels: homes.map(_ => 26.0) }
+  var machines =
+    List.filled_by(12, at => Machine { name: "T{at}", role: :truck(0), modes: hauling })
+  machines.insert(0, Machine { name: "EX1", role: :digger(12), modes: [digging] })
+  night = Night { homes, machines }
+  expect tonnes_of(night, best_plan(night)) == 3600
+}
