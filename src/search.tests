@@ -1,3 +1,4 @@
+import random
 import ./model
 import ./night { Home, Machine, Mode }
 import ./samples { small_night }
@@ -141,4 +142,52 @@ test "a digger isn't parked if it can work with all of its trucks slowed" {
   machines.insert(0, Machine { name: "EX1", role: :digger(12), modes: [digging] })
   night = Night { homes, machines }
   expect tonnes_of(night, best_plan(night)) == 3600
+}
+
+// A digger, a pump, and trucks that share one road. The limits only just allow the digger to work
+// with as many trucks as it needs, if those are the quietest.
+fn tight_fleet(seed: u64) -> Night {
+  var rng = random.new(seed), machines = List<Machine>(), quietest = List<Mode>()
+  truck_count = 2 + rng.below(9)
+  needed = 1 + rng.below(truck_count)
+  road = List.filled_by(1 + rng.below(4), _ => rng.below(10))
+  for at in 0..truck_count {
+    modes = List.filled_by(1 + rng.below(4), position => {
+      power = 20 + rng.below(8)
+      Mode {
+        name: "mode {position}",
+        face: "top",
+        tonnes: 10 * power + rng.below(20),
+        levels: road.map(gain => Decibels(power + gain)),
+      }
+    })
+
+    quietest.push(modes.min_by(mode => mode.levels[0]) else panic("it has a mode"))
+    machines.push(Machine { name: "T{at}", role: :truck(0), modes })
+  }
+
+  on = Mode { name: "on", face: "top", tonnes: 5000, levels: road.map(_ => 28.0) }
+  machines.insert(0, Machine { name: "EX1", role: :digger(needed), modes: [on] })
+  machines.push(Machine { name: "Pump", role: :other(true), modes: [Mode { ..on, tonnes: 0 }] })
+  var working = quietest.sorted_by(mode => mode.levels[0])
+  working.truncate(needed)
+  working.extend([on, on])
+  homes = List.filled_by(road.size, at => Home {
+    name: "home {at}",
+    limit: sound.combined(working.map(mode => mode.levels[at])) else panic("there's a sound"),
+  })
+
+  Night { homes, machines }
+}
+
+test "a digger that can work with its quietest trucks does so, even if its crew was thinned" {
+  effort = Effort { lineups: each(4, 20) }
+  var thinned = 0
+  for seed in 0..300 {
+    night = tight_fleet(u64(seed))
+    expect tonnes_of(night, best_plan(night, effort)) is some(tonnes) and tonnes > 0
+    if crews.list(night, effort.lineups)[0].is_thinned { thinned += 1 }
+  }
+
+  expect thinned > 20
 }

@@ -4,12 +4,13 @@
 The claims allow any answer there, so this holds the recommendation to within 3% of the known plan.
 """
 import itertools
+import math
 import random
 import sys
 
 sys.dont_write_bytecode = True
 from large import make_site
-from report import judge, run_and_check
+from report import heard, judge, roster, run_and_check
 
 
 def recommended_tonnes(site):
@@ -42,6 +43,48 @@ def check_pumps(seed, count):
     assert tonnes >= min(known, 0.97 * known), f"seed {seed}: {tonnes} t/h, but {known} is possible"
 
 
+def make_fleet(rng, truck_count):
+    """One digger needs all of its trucks, and each has three speeds on each of three roads."""
+    roads = [
+        dict(name=f"road {n}", east=rng.randint(-900, 900), north=rng.randint(-900, 900), shielding=rng.randint(0, 3))
+        for n in range(3)
+    ]
+
+    def truck(name):
+        power, tonnes = rng.uniform(111, 115), rng.randint(300, 400)
+        return dict(names=[name], modes=[
+            dict(name=f"{speed} on {road['name']}", place=road["name"], loads_at="face",
+                 sound_power=round(power - drop, 1), tonnes_per_hour=round(tonnes * rate * (1 - 0.05 * rank)))
+            for rank, road in enumerate(roads)
+            for speed, drop, rate in [("full", 0, 1), ("steady", 2, 0.87), ("slow", 4, 0.74)]
+        ])
+
+    digging = dict(name="full", place="face", sound_power=113, tonnes_per_hour=400 * truck_count)
+    trucks = [truck(f"T{n}") for n in range(truck_count)]
+    angles = [rng.uniform(0, math.tau) for _ in range(8)]
+    return dict(
+        weather=dict(wind_from=270, wind_speed=3, inversion=False),
+        homes=[dict(name=f"H{n}", east=2500 * math.sin(a), north=2500 * math.cos(a)) for n, a in enumerate(angles)],
+        places=[dict(name="face", east=0, north=0, shielding=5), *roads],
+        diggers=[dict(name="EX1", trucks_needed=truck_count, modes=[digging], trucks=trucks)],
+        others=[],
+    )
+
+
+def check_fleet(seed, truck_count):
+    """The limits only just allow every truck to go slowly on one road."""
+    site = make_fleet(random.Random(seed), truck_count)
+    plan = {name: modes[-1] for name, modes in roster(site).items()}
+    for home in site["homes"]:
+        home["limit"] = heard(site, plan, home)
+
+    known, faults = judge(site, plan)
+    tonnes = recommended_tonnes(site)
+    assert not faults and tonnes >= 0.97 * known, f"seed {seed}: {tonnes} t/h, but {known} is possible"
+
+
 if __name__ == "__main__":
     for seed in range(12):
         check_pumps(seed, count=1 + seed % 2)
+    for seed in range(40):
+        check_fleet(seed, truck_count=8 + seed % 13)
