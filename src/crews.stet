@@ -171,7 +171,7 @@ fn lineups_in_mode(
     }
 
     if lineups.size > max_lineups {
-      lineups = sample(lineups, max_lineups)
+      lineups = sample(lineups, max_lineups, spares_of(night, digging, trucks[done + 1..]))
       is_thinned = true
     }
   }
@@ -284,8 +284,57 @@ fn Lineup.is_as_good_as(self, other: Lineup) -> Bool {
   true
 }
 
-// Keeps an even spread from the most productive lineup to the least.
-fn sample(take lineups: List<Lineup>, size: Int) -> List<Lineup> {
-  lineups.sort_by(lineup => (lineup.trucks_missing, -lineup.tonnes))
-  List.filled_by(size, at => lineups[at * lineups.size / size])
+// The trucks that are still to be added to a lineup. `least[home][count]` is the least share of
+// that home's limit that `count` of them could use.
+data Spares { least: List<List<Int>> }
+
+fn spares_of(night: Night, digging: Mode, trucks: [Size]) -> Spares {
+  Spares {
+    least: List.filled_by(night.homes.size, home => {
+      var totals: List<Int> = [0]
+      for share in trucks.map(truck => least_share(night, digging, truck, home)).sorted() {
+        totals.push(totals[totals.size - 1] + share)
+      }
+
+      totals
+    }),
+  }
+}
+
+// A truck that can't load at this face is as useless as one that's too loud.
+fn least_share(night: Night, digging: Mode, truck: Size, home: Size) -> Int {
+  modes = night.machines[truck].modes
+  levels =
+    modes.filter_map(mode => if mode.face == digging.face { mode.levels[home] } else { none })
+  level = levels.min() else return whole + 1
+  sound.share(level, night.homes[home].limit)
+}
+
+// Once it has the trucks that it needs, a lineup uses at least this share of some home's limit.
+fn Lineup.loudness(self, spares: Spares) -> Int {
+  var most = 0
+  for home, share in @shares {
+    most = max(most, share + spares.least[home][@trucks_missing])
+  }
+
+  most
+}
+
+// Keeps up to `size` lineups. A quarter are the quietest, since a tight limit may allow no others.
+// The rest are the most productive one, and the quietest at each level of production below it.
+fn sample(take lineups: List<Lineup>, size: Int, spares: Spares) -> List<Lineup> {
+  lineups.retain(lineup => lineup.loudness(spares) <= whole)
+  if lineups.size <= size { return lineups }
+
+  lineups.sort_by_int(lineup => lineup.loudness(spares))
+  var louder = lineups.split_off(size / 4)
+  louder.sort_by(lineup => (lineup.trucks_missing, -lineup.tonnes))
+  band_count = size - lineups.size
+  lineups.push(louder[0])
+  for at in 1..band_count {
+    band = louder[at * louder.size / band_count..(at + 1) * louder.size / band_count]
+    lineups.push(band.min_by(lineup => lineup.loudness(spares)) else panic("no band is empty"))
+  }
+
+  lineups
 }
