@@ -79,10 +79,8 @@ fn predict_levels(mine: Site, mode: site.Mode) -> List<Level> {
   claim if succeeds { roster.were_predicted(result, mode, mine) }
 
   place = mine.place_named(mode.place) else panic("places are checked when a site is read")
-  levels = OldModule.predict(mode.sound_power, place, mine.homes, mine.weather) catch e {
-    fail old_module.Failed { message: "{e.message}" }
-  }
-
+  levels =
+    old_module.ask(() => OldModule.predict(mode.sound_power, place, mine.homes, mine.weather))
   if levels.size != mine.homes.size {
     fail old_module.Failed { message: "it didn't predict one level for each home" }
   }

@@ -9,10 +9,7 @@ pub fn loudest_first(night: Night) -> List<Choice> {
   levels = night.machines.map(machine => machine.modes[0].levels)
   limits = night.homes.map(home => home.limit)
   must_run = night.machines.map(machine => machine.must_run())
-  parks = OldModule.loudest_first(levels, limits, must_run) catch e {
-    fail old_module.Failed { message: "{e.message}" }
-  }
-
+  parks = old_module.ask(() => OldModule.loudest_first(levels, limits, must_run))
   if parks.size != night.machines.size {
     fail old_module.Failed { message: "its plan doesn't have one choice for each machine" }
   }
