@@ -10,13 +10,17 @@
   what its trucks haul.
 - **Does a limit cover other noise, or want a safety margin?** Here it covers the mine's machines
   alone, and a level equal to the limit meets it. For a margin, supply a lower limit.
+- **Does the mine's own module predict more finely than 0.1 dB?** Here each prediction is rounded up
+  to that before anything is added, for the old plan too. So with a finer module, a plan that's less
+  than 0.1 dB inside a limit may be called broken: two pumps that make 39.93 dB together get "No
+  plan meets every limit" at 40. The alternative is to carry more places. The stand-in is unaffected.
 
 ## Rules that must always hold
 1. A recommended plan meets the limit at every home, with all machines counted together.
 2. Each machine has exactly one mode, and a machine that must run is never parked.
 3. No digger works without its required trucks.
 4. Production is never below that of a valid old plan.
-5. The predictions are the old module's, unchanged, and both plans are judged by them.
+5. The predictions are the old module's, rounded up to 0.1 dB, and both plans are judged by them.
 6. The report says that no better plan exists only when that's so.
 
 ## Other rules
@@ -29,6 +33,9 @@
 - The search's plan parks any machine that adds no production, unless it has `must_run`. Only a
   machine in `others` can have that.
 - The search doesn't try for the widest margin among equally productive plans.
+- If a digger has too many ways to run its trucks to try them all, the first line always says that a
+  plan, or a better one, "may exist". It says so even if the machines that must run are too loud
+  together, though not if one of them is too loud alone.
 - The search is bounded by counts and not by time, so the same file always gives the same report.
 - "Kept" is a share of the usual shift's production, rounded down.
 - The report lists the five homes with the least margin, and any others that are over their limits.

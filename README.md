@@ -27,8 +27,11 @@ depends on the modes and the homes too, so no number of machines is safe. On mad
 modes a machine and 20 homes, it stopped early on none of 20 with 27 machines, and on 4 of 20 with
 36. 160 machines and 60 homes take about a second, and 1,600 and 400 about a minute.
 
-It exits with 0 if it recommends a plan, 1 if it found none, 2 for bad input, 3 if the Python module
-fails, and 4 if the report can't be written.
+A search that stops early still keeps every rule, but it may miss a much better plan. With a large
+fleet and limits that only just let its digger work, it can leave that digger parked.
+
+It exits with 0 if it recommends a plan, 1 if it found none, 2 for bad input or a Python module that
+can't be imported, 3 if the module fails after that, and 4 if the report can't be written.
 
 ## The site file
 Start from [examples/westerly.json](examples/westerly.json). Positions are in metres, and sound is
@@ -74,11 +77,14 @@ check can't be skipped, and that it accepts exactly the plans in which:
   exactly if a recommendation was written.
 
 **Only tested:**
+- How good the plan is when the search stops early, and that it finds one at all. All that's proved
+  there is that it's no worse than a valid old plan or usual shift. test/known.py holds it to within
+  3% of a known plan, on 52 mines with movable pumps or large fleets.
 - Turning decibels into energy. The proofs use a table of energies, rounded up, and every value in
   it is compared with exact arithmetic.
 - Decoding the JSON, and refusing a bad site.
 - The Python in src/old_module.py. test/glue.py checks each number that it hands to the old module,
-  and back.
+  and back. It rounds each prediction up to 0.1 dB, and the proofs are about those rounded levels.
 - The rest of the report: its layout, "Kept", what follows "BROKEN", which homes are listed, and
   their printed limits, levels and margins. test/report.py works out every cell afresh for 100 mines.
 - That a run finishes without a panic, and how often the search stops early. test/best.py counts
