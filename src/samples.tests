@@ -46,3 +46,8 @@ pub fn small_site_with(before: Str, after: Str) -> Text {
 pub fn small_night(limit: Str = "40") -> Night {
   Night.predict(site.read(small_site_with(`"limit": 40`, `"limit": ` + limit)))
 }
+
+// `outlooks` is the inside of a JSON list.
+pub fn small_site_under(outlooks: Str) -> Text {
+  small_site_with(`"homes"`, "\"outlooks\": [{outlooks}], \"homes\"")
+}

@@ -1,4 +1,4 @@
-// The input file: tonight's weather, the homes and their limits, and what each machine can do.
+// The input file: tonight's weathers, the homes and their limits, and what each machine can do.
 import json { Json }
 import unicode
 import ./sound { Decibels }
@@ -6,6 +6,7 @@ import ./sound { Decibels }
 // These ranges are far wider than any real mine needs. They catch slips, such as the wrong unit.
 pub type Metres = F64 where -100_000_000.0 <= it <= 100_000_000.0
 pub type Bearing = F64 where 0.0 <= it <= 360.0
+pub type Swing = Int where 0 <= it <= 180
 pub type WindSpeed = F64 where 0.0 <= it <= 100.0
 pub type Rating = Decibels where 0 <= it <= 200
 pub type Tonnes = Int where 0 <= it <= 1_000_000
@@ -14,6 +15,15 @@ pub type Name = Text where not it.is_blank(), "can't be blank"
 
 // The wind comes from `wind_from` degrees, clockwise from north, at `wind_speed` metres a second.
 pub data Weather { wind_from: Bearing, wind_speed: WindSpeed, inversion: Bool = false }
+
+// A weather that the night may bring, whose wind may turn up to `swing` degrees either way.
+pub data Outlook {
+  name: Name,
+  wind_from: Bearing,
+  wind_speed: WindSpeed,
+  inversion: Bool = false,
+  swing: Swing = 0,
+}
 
 pub data Home { name: Name, east: Metres, north: Metres, limit: Rating }
 
@@ -45,6 +55,7 @@ pub type Homes = List<Home> where it.size > 0, "needs at least one home"
 
 pub data Site {
   weather: Weather,
+  outlooks: List<Outlook> = [],
   homes: Homes,
   places: List<Place>,
   diggers: List<Digger> = [],
@@ -52,6 +63,7 @@ pub data Site {
 }
 
 pub Weather is Json
+pub Outlook is Json
 pub Home is Json
 pub Place is Json
 pub Mode is Json
@@ -72,9 +84,10 @@ pub fn read(source: [u8]) -> Site {
   }
 
   site = json.decode_strict<Site>(source, accepts_non_finite: false) catch e {
-    fail Mistake { message: "{e}" }
+    fail Mistake { message: describe(e) }
   }
 
+  check_distinct("weathers", site.weathers().map(weather => weather.name))
   check_distinct("homes", site.homes.map(home => home.name))
   check_distinct("places", site.places.map(place => place.name))
   check_distinct("machines", site.machine_names())
@@ -91,6 +104,44 @@ pub fn read(source: [u8]) -> Site {
   for other in site.others { site.check_modes(other.name, other.modes, is_truck: false) }
 
   site
+}
+
+// The library's own message may give an unknown field's line and column, and not its name.
+fn describe(e: json.Error) -> Text {
+  is_outlook_field = e.path.starts_with("outlooks[") or e.path == "weather.swing"
+  if is_outlook_field { "\"{e.path}\": {e.reason}" } else { "{e}" }
+}
+
+// The forecast, as an outlook with no swing, and then the others.
+pub fn Site.weathers(self) -> List<Outlook> {
+  Weather { wind_from, wind_speed, inversion } = @weather
+  [Outlook { name: "forecast", wind_from, wind_speed, inversion }] + @outlooks
+}
+
+// The weather in each direction that the outlook covers.
+pub fn Outlook.winds(self) -> List<Weather> {
+  turns_within(@swing).map(turn => Weather {
+    wind_from: turned(@wind_from, turn),
+    wind_speed: @wind_speed,
+    inversion: @inversion,
+  })
+}
+
+// In degrees clockwise: both ends of the swing, and every multiple of 5 between them.
+fn turns_within(swing: Swing) -> List<Int> {
+  var turns = List<Int>()
+  for turn in -swing..swing + 1 {
+    if turn % 5 == 0 or turn.abs() == swing { turns.push(turn) }
+  }
+
+  turns
+}
+
+// A direction that isn't turned stays as it was written, even if that's 360.
+fn turned(from: Bearing, turn: Int) -> Bearing {
+  if turn == 0 { return from }
+  to = from + F64(turn)
+  if to < 0.0 { to + 360.0 } else if to >= 360.0 { to - 360.0 } else { to }
 }
 
 // The place where a digger digs or a truck is loaded. They work together if theirs are the same.

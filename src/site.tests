@@ -1,4 +1,4 @@
-import ./samples { small_site, small_site_with }
+import ./samples { small_site, small_site_under, small_site_with }
 
 fn mistake_with(before: Str, after: Str) -> Text {
   _ = read(small_site_with(before, after)) catch e { return e.message }
@@ -72,4 +72,58 @@ test "a digger's and another machine's places are checked too" {
 // Their modes would go unchecked, since each is checked under a truck's name.
 test "a group of trucks can't be empty" {
   expect mistake_with(`["T1", "T2"]`, "[]").contains("needs at least one name")
+}
+
+const gale = `{"name": "Gale", "wind_from": 90, "wind_speed": 20, "swing": 10}`
+
+fn mistake_under(outlooks: Str) -> Text {
+  _ = read(small_site_under(outlooks)) catch e { return e.message }
+  "no mistake"
+}
+
+fn directions(wind_from: Bearing, swing: Swing) -> List<Bearing> {
+  Outlook { name: "any", wind_from, wind_speed: 1.0, swing }.winds().map(wind => wind.wind_from)
+}
+
+test "the forecast is the first weather, and has no swing" {
+  frost = `{"name": "frost", "wind_from": 0, "wind_speed": 0.5, "inversion": true}`
+  expect read(small_site_under("{gale}, {frost}")).weathers() == [
+    Outlook { name: "forecast", wind_from: 270.0, wind_speed: 0.0, inversion: false, swing: 0 },
+    Outlook { name: "Gale", wind_from: 90.0, wind_speed: 20.0, inversion: false, swing: 10 },
+    Outlook { name: "frost", wind_from: 0.0, wind_speed: 0.5, inversion: true, swing: 0 },
+  ]
+
+  expect mistake_with(`"wind_speed": 0`, `"wind_speed": 0, "swing": 5`).contains("swing")
+}
+
+test "an outlook covers every 5 degrees of its swing and both ends, wrapping at north" {
+  expect directions(355.0, 12) == [343.0, 345.0, 350.0, 355.0, 0.0, 5.0, 7.0]
+  expect directions(2.5, 6) == [356.5, 357.5, 2.5, 7.5, 8.5]
+  expect directions(90.0, 5) == [85.0, 90.0, 95.0]
+  expect directions(0.0, 1) == [359.0, 0.0, 1.0]
+  expect directions(360.0, 0) == [360.0]
+  expect directions(90.0, 180) == List.filled_by(73, at => F64((270 + 5 * at) % 360))
+}
+
+test "only the direction changes in a swing" (outlook: Outlook) {
+  for wind in outlook.winds() {
+    expect wind.wind_speed == outlook.wind_speed and wind.inversion == outlook.inversion
+    apart = (wind.wind_from - outlook.wind_from).abs()
+    expect min(apart, 360.0 - apart) <= F64(outlook.swing) + 0.000001
+  }
+}
+
+test "two weathers can't share a name, and the message has it as it was written" {
+  expect mistake_under(gale + "," + gale.replace("Gale", "GALE")) == `two weathers are named "GALE"`
+  expect mistake_under(gale.replace("Gale", "Forecast")) == `two weathers are named "Forecast"`
+}
+
+test "an outlook's bad field is named" {
+  expect mistake_under(gale.replace("Gale", each("", " "))).contains("outlooks[0].name")
+  expect mistake_under(gale.replace("10", each("-1", "181", "2.5"))).contains("outlooks[0].swing")
+  expect mistake_under(gale.replace("90", "361")).contains("outlooks[0].wind_from")
+  expect mistake_under(gale.replace("20", "101")).contains("outlooks[0].wind_speed")
+  expect mistake_under(gale.replace(`"wind_speed": 20,`, "")).contains("wind_speed")
+  expect mistake_under(gale.replace("swing", "sway")).contains("sway")
+  expect mistake_under(gale.replace("10", each("0", "180"))) == "no mistake"
 }
