@@ -59,14 +59,15 @@ fn plan_night(path: Path) -> Advice {
   claim if succeeds {
     any io.read(from) returned source {
       from == path and any site.read(read_from) returned mine {
-        read_from == source and roster.is_night_at(result.night, mine)
+        read_from == source and roster.is_night_at(result.night, mine, mine.weather)
       }
     }
   }
 
   claim if succeeds { old_plan.is_from_old_module(result.night, result.old_plan) }
 
-  night = Night.predict(site.read(io.read(path)))
+  mine = site.read(io.read(path))
+  night = Night.predict(mine, mine.weather)
   Advice.new(night, old_plan.loudest_first(night))
 }
 

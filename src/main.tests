@@ -100,7 +100,8 @@ test "a damaged site is refused or planned, and never panics" {
     for byte in "09-x".bytes {
       var source = copy small_site.bytes
       source[at] = byte
-      night = Night.predict(site.read(source) catch _ { continue })
+      mine = site.read(source) catch _ { continue }
+      night = Night.predict(mine, mine.weather)
       expect report.text(Advice.new(night, old_plan.loudest_first(night))).contains("Usual shift")
     }
   }

@@ -1,12 +1,10 @@
-import ./samples { small_site, small_site_with }
+import ./samples { forecast_of, small_site, small_site_with }
 
-fn digger_level(source: Str) -> Level {
-  Night.predict(site.read(source)).machines[0].modes[0].levels[0]
-}
+fn digger_level(source: Str) -> Level { forecast_of(source).machines[0].modes[0].levels[0] }
 
 // At 1 km, spreading takes off 68 dB and the air 3 dB.
 test "every machine is listed, with Python's prediction for each mode" {
-  night = Night.predict(site.read(small_site))
+  night = forecast_of(small_site)
   expect night.homes == [Home { name: "Farm", limit: 40.0 }]
   expect night.machines.map(machine => machine.name) == ["EX1", "T1", "T2", "Pump"]
   expect night.machines.map(machine => machine.role)
@@ -19,7 +17,7 @@ test "every machine is listed, with Python's prediction for each mode" {
 
 test "a digger needs as many trucks as the site says" (needed: TruckCount) {
   source = small_site_with(`"trucks_needed": 2`, "\"trucks_needed\": {needed}")
-  expect Night.predict(site.read(source)).machines[0].role == :digger(needed)
+  expect forecast_of(source).machines[0].role == :digger(needed)
 }
 
 test "the weather reaches the old module" {
@@ -52,5 +50,5 @@ test "a prediction of minus zero is zero" {
 
 test "a prediction that leaves out a home is refused" {
   OldModule.predict.answer_next([])
-  expect Night.predict(site.read(small_site)) fails old_module.Failed { .. }
+  expect forecast_of(small_site) fails old_module.Failed { .. }
 }

@@ -42,9 +42,14 @@ pub fn small_site_with(before: Str, after: Str) -> Text {
   small_site.replace(before, after)
 }
 
+pub fn forecast_of(source: Str) -> Night {
+  mine = site.read(source)
+  Night.predict(mine, mine.weather)
+}
+
 // The machines are EX1, T1, T2 and Pump. In their usual modes, the farm hears 37, 38, 38 and 19 dB.
 pub fn small_night(limit: Str = "40") -> Night {
-  Night.predict(site.read(small_site_with(`"limit": 40`, `"limit": ` + limit)))
+  forecast_of(small_site_with(`"limit": 40`, `"limit": ` + limit))
 }
 
 // `outlooks` is the inside of a JSON list.

@@ -7,6 +7,7 @@ import ./sound { Decibels }
 pub type Metres = F64 where -100_000_000.0 <= it <= 100_000_000.0
 pub type Bearing = F64 where 0.0 <= it <= 360.0
 pub type Swing = Int where 0 <= it <= 180
+pub type Turn = Int where -180 <= it <= 180  // degrees clockwise
 pub type WindSpeed = F64 where 0.0 <= it <= 100.0
 pub type Rating = Decibels where 0 <= it <= 200
 pub type Tonnes = Int where 0 <= it <= 1_000_000
@@ -119,17 +120,20 @@ pub fn Site.weathers(self) -> List<Outlook> {
 }
 
 // The weather in each direction that the outlook covers.
-pub fn Outlook.winds(self) -> List<Weather> {
-  turns_within(@swing).map(turn => Weather {
-    wind_from: turned(@wind_from, turn),
-    wind_speed: @wind_speed,
-    inversion: @inversion,
-  })
+pub fn Outlook.winds(self) -> List<Weather> { turns_within(@swing).map(turn => @wind_after(turn)) }
+
+pub fn Outlook.wind_after(self, turn: Turn) -> Weather {
+  Weather { wind_from: turned(@wind_from, turn), wind_speed: @wind_speed, inversion: @inversion }
 }
 
-// In degrees clockwise: both ends of the swing, and every multiple of 5 between them.
-fn turns_within(swing: Swing) -> List<Int> {
-  var turns = List<Int>()
+// Both ends of the swing, and every multiple of 5 between them.
+pub fn turns_within(swing: Swing) -> List<Turn> {
+  claim every turn: Turn {
+    result.has(turn)
+      == (turn == swing or turn == -swing or (-swing < turn < swing and turn % 5 == 0))
+  }
+
+  var turns = List<Turn>()
   for turn in -swing..swing + 1 {
     if turn % 5 == 0 or turn.abs() == swing { turns.push(turn) }
   }
@@ -138,7 +142,7 @@ fn turns_within(swing: Swing) -> List<Int> {
 }
 
 // A direction that isn't turned stays as it was written, even if that's 360.
-fn turned(from: Bearing, turn: Int) -> Bearing {
+fn turned(from: Bearing, turn: Turn) -> Bearing {
   if turn == 0 { return from }
   to = from + F64(turn)
   if to < 0.0 { to + 360.0 } else if to >= 360.0 { to - 360.0 } else { to }
