@@ -82,3 +82,31 @@ pub fn tonnes(night: Night, choices: [Choice]) -> Int? {
 pub fn most_tonnes(night: Night) -> Int? {
   every_plan(night).filter_map(choices => tonnes(night, choices)).max()
 }
+
+// A random night in up to four winds. A wind moves a home's levels together, and in some winds each
+// mode is a little louder or quieter as well.
+pub fn random_winds(seed: u64) -> List<Night> {
+  var rng = random.new(~seed)
+  List.filled_by(1 + rng.below(4), _ => {
+    var night = random_night(seed)
+    gains = night.homes.map(_ => rng.below(5) - 2)
+    spread = 1 + rng.below(4)
+    for edit machine in night.machines {
+      for edit mode in machine.modes {
+        for home, gain in gains { mode.levels[home] += Decibels(gain + rng.below(spread)) }
+      }
+    }
+
+    night
+  })
+}
+
+// Returns none if the plan breaks a rule in any wind.
+pub fn tonnes_in_all(nights: [Night], choices: [Choice]) -> Int? {
+  if nights.any(night => tonnes(night, choices) is none) { return none }
+  tonnes(nights[0], choices)
+}
+
+pub fn most_tonnes_in_all(nights: [Night]) -> Int? {
+  every_plan(nights[0]).filter_map(choices => tonnes_in_all(nights, choices)).max()
+}

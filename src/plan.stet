@@ -26,6 +26,12 @@ pub fn is_valid(night: Night, plan: [Choice]) -> Bool {
   true
 }
 
+pub fn is_valid_in_all(nights: [Night], plan: [Choice]) -> Bool {
+  claim result == rulebook.is_valid_in_all(nights, plan)
+
+  nights.all(night => is_valid(night, plan))
+}
+
 fn has_one_mode_each(night: Night, plan: [Choice]) -> Bool {
   claim result == rulebook.has_one_mode_each(night, plan)
 

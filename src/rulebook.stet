@@ -50,6 +50,11 @@ pub spec fn is_valid(night: Night, plan: [Choice]) -> Bool {
     and every machine in 0..plan.size { not lacks_trucks(night, plan, machine) }
 }
 
+// Each night is the same mine in another wind.
+pub spec fn is_valid_in_all(nights: [Night], plan: [Choice]) -> Bool {
+  every night in nights { is_valid(night, plan) }
+}
+
 pub spec fn hauled_by(night: Night, plan: [Choice], truck: Int, digger: Int) -> Int {
   mode = mode_of(night, plan, truck) else return 0
   if serves(night, plan, truck, digger) { mode.tonnes } else { 0 }
@@ -75,6 +80,15 @@ pub spec fn is_best(night: Night, plan: List<Choice>?) -> Bool {
   every rival: List<Choice> {
     if is_valid(night, rival) {
       plan is some(choices) and production(night, rival) <= production(night, choices)
+    }
+  }
+}
+
+// The same, among the plans that are valid in every one of these winds.
+pub spec fn is_best_in_all(nights: [Night], plan: List<Choice>?) -> Bool {
+  nights.size > 0 and every rival: List<Choice> {
+    if is_valid_in_all(nights, rival) {
+      plan is some(choices) and production(nights[0], rival) <= production(nights[0], choices)
     }
   }
 }

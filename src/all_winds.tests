@@ -1,0 +1,38 @@
+import ./model
+import ./night { Home }
+import ./sound { Level }
+
+fn dozers_heard_at(levels: [Level]) -> Night {
+  machines = levels.map(level => Machine {
+    name: "Dozer",
+    role: :other(false),
+    modes: [Mode { name: "on", face: "dump", tonnes: 100, levels: [level] }],
+  })
+
+  Night { homes: [Home { name: "Farm", limit: 40.0 }], machines }
+}
+
+test "machines that are loudest in different winds aren't added together" {
+  nights = [dozers_heard_at([39.0, 30.0]), dozers_heard_at([30.0, 39.0])]
+  expect best_plan(nights).choices == [plan.usual, plan.usual]
+}
+
+test "one wind is searched just as it is" {
+  for seed in 0..100 {
+    night = model.random_night(u64(seed))
+    expect merged([night], hearings_of([night])) == night
+  }
+}
+
+test "the search finds as much as trying every plan in every wind does" {
+  var costly = 0
+  for seed in 0..400 {
+    nights = model.random_winds(u64(seed))
+    outcome = best_plan(nights)
+    tonnes = outcome.choices.map(choices => model.tonnes_in_all(nights, choices) else -1)
+    expect outcome.is_exhaustive and tonnes == model.most_tonnes_in_all(nights)
+    if tonnes != model.most_tonnes(nights[0]) { costly += 1 }
+  }
+
+  expect costly > 50
+}
