@@ -1,23 +1,25 @@
 import ./model
 import ./old_plan
 import ./plan { usual }
-import ./samples { small_night }
+import ./samples { only, small_night }
+import ./search
 
 test "a night that's quiet enough is left alone, even with a truck to spare" {
   var night = small_night("45")
   night.machines[0].role = :digger(1)
   night.machines[0].modes[0].tonnes = 500
   night.machines[0].modes[1].tonnes = 500
-  expect Advice.new(night, [usual, usual, usual, usual]).recommended == [usual, usual, usual, usual]
+  expect Advice.new(only(night), [usual, usual, usual, usual]).recommended
+    == [usual, usual, usual, usual]
 }
 
 test "an old plan that produces more isn't used if it breaks a rule" {
-  expect Advice.new(small_night(), [usual, usual, usual, usual]).recommended
+  expect Advice.new(only(small_night()), [usual, usual, usual, usual]).recommended
     == [:running(1), :running(1), :running(1), usual]
 }
 
 test "on a tie, the old plan's idle trucks are parked" {
-  expect Advice.new(small_night("34"), [:parked, :running(1), :parked, usual]).recommended
+  expect Advice.new(only(small_night("34")), [:parked, :running(1), :parked, usual]).recommended
     == [:parked, :parked, :parked, usual]
 }
 
@@ -28,7 +30,8 @@ test "even a feeble search never loses to a valid old plan" {
     night = model.random_night(u64(seed))
     old_choices = old_plan.loudest_first(night)
     old_tonnes = model.tonnes(night, old_choices) else continue
-    choices = Advice.new(night, old_choices, feeble).recommended else panic("there's a valid plan")
+    choices =
+      Advice.new(only(night), old_choices, feeble).recommended else panic("there's a valid plan")
     expect model.tonnes(night, choices) is some(tonnes) and tonnes >= old_tonnes
     if choices == old_choices and search.best_plan(night, feeble).choices != choices {
       rescues += 1
@@ -51,4 +54,20 @@ test "the check agrees with the model about every plan" {
       expect tonnes == model.tonnes(night, choices)
     }
   }
+}
+
+test "the old plan is judged in every weather, and one that an outlook breaks may produce more" {
+  effort = each(Effort {}, Effort { lineups: 1, partial_plans: 1 })
+  var losses = 0
+  for seed in 0..400 {
+    prospects = model.random_prospects(u64(seed))
+    nights = model.random_winds(u64(seed))
+    old_choices = old_plan.loudest_first(nights[0])
+    tonnes = Advice.new(prospects, old_choices, effort).recommended
+      .map(choices => model.tonnes_in_all(nights, choices) else panic("the plan breaks a rule"))
+    expect (tonnes else -1) >= (model.tonnes_in_all(nights, old_choices) else -1)
+    if (tonnes else -1) < (model.tonnes(nights[0], old_choices) else -1) { losses += 1 }
+  }
+
+  expect losses > 0
 }

@@ -5,16 +5,17 @@ import cli
 import io
 import system
 import ./advice { Advice }
-import ./night { Night }
 import ./old_module
 import ./old_plan
+import ./prospects { Prospects }
 import ./report
 import ./roster
 import ./site
 
-// Plans a night shift that meets the noise limit at every home.
+// Plans a night shift that meets the noise limit at every home, in the forecast and each outlook.
+// An outlook's swing is tried every 5 degrees and at both ends, and not in between.
 data Options {
-  site: cli.File,  // a JSON file of the weather, homes, places and machines
+  site: cli.File,  // a JSON file of the weather, outlooks, homes, places and machines
 }
 
 Options is cli.Cli { site as "SITE" }
@@ -55,20 +56,22 @@ fn main() -> u8 {
 }
 
 fn plan_night(path: Path) -> Advice {
-  // The advice is about the site in this file, and its old plan is the old module's.
+  // The advice is about the site in this file, and its old plan is the old module's for the
+  // forecast.
   claim if succeeds {
     any io.read(from) returned source {
       from == path and any site.read(read_from) returned mine {
-        read_from == source and roster.is_night_at(result.night, mine, mine.weather)
+        read_from == source and roster.are_prospects_at(result.prospects, mine)
       }
     }
   }
 
-  claim if succeeds { old_plan.is_from_old_module(result.night, result.old_plan) }
+  claim if succeeds {
+    old_plan.is_from_old_module(result.prospects.forecast(), result.old_plan)
+  }
 
-  mine = site.read(io.read(path))
-  night = Night.predict(mine, mine.weather)
-  Advice.new(night, old_plan.loudest_first(night))
+  prospects = Prospects.predict(site.read(io.read(path)))
+  Advice.new(prospects, old_plan.loudest_first(prospects.forecast()))
 }
 
 fn complain(exit_code: u8, message: Str) -> u8 {

@@ -100,9 +100,9 @@ test "a damaged site is refused or planned, and never panics" {
     for byte in "09-x".bytes {
       var source = copy small_site.bytes
       source[at] = byte
-      mine = site.read(source) catch _ { continue }
-      night = Night.predict(mine, mine.weather)
-      expect report.text(Advice.new(night, old_plan.loudest_first(night))).contains("Usual shift")
+      prospects = Prospects.predict(site.read(source) catch _ { continue })
+      advice = Advice.new(prospects, old_plan.loudest_first(prospects.forecast()))
+      expect report.text(advice).contains("Usual shift")
     }
   }
 }

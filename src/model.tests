@@ -2,6 +2,7 @@
 import random
 import ./night { Home, Machine, Mode, Night, Role }
 import ./plan { Choice }
+import ./prospects { Prospects, Winds }
 import ./sound { Decibels }
 
 // It has up to eight machines. With so few values, ties and identical machines are common.
@@ -99,6 +100,17 @@ pub fn random_winds(seed: u64) -> List<Night> {
 
     night
   })
+}
+
+// The first wind is the forecast, and the others are outlooks of one or two winds.
+pub fn random_prospects(seed: u64) -> Prospects {
+  nights = random_winds(seed)
+  var weathers: List<Winds> = [Winds { name: "forecast", nights: [nights[0]] }]
+  for swing in nights[1..].chunks(2) {
+    weathers.push(Winds { name: "outlook {weathers.size}", nights: copy swing })
+  }
+
+  Prospects { weathers }
 }
 
 // Returns none if the plan breaks a rule in any wind.

@@ -14,6 +14,16 @@ pub data Prospects { weathers: List<Winds> }
 
 pub fn Prospects.forecast(self) -> read Night { @weathers[0].nights[0] }
 
+pub spec fn Prospects.every_night(self) -> [Night] { @weathers.flat_map(winds => winds.nights) }
+
+pub fn Prospects.nights(self) -> List<Night> {
+  claim result == @every_night()
+
+  @weathers.flat_map(winds => winds.nights)
+}
+
+pub fn Prospects.has_outlooks(self) -> Bool { @weathers.size > 1 }
+
 pub fn Prospects.predict(mine: Site) -> Prospects {
   claim if succeeds { roster.are_prospects_at(result, mine) }
 

@@ -3,8 +3,9 @@ import unicode { Align }
 import ./advice { Advice }
 import ./night { Night }
 import ./plan { Choice }
+import ./prospects { Prospects }
 import ./rulebook
-import ./sound { Level }
+import ./sound { Decibels, Level }
 
 const homes_shown = 5
 
@@ -20,19 +21,22 @@ pub fn text(advice: Advice) -> Text {
   })
 
   // Each table is printed, and is made from the advice's own plans, under the right titles.
-  claim any production_table(night, columns) returned printed {
-    are_plans_of(advice, night, columns) and result.contains(printed)
+  claim any production_table(prospects, columns) returned printed {
+    prospects == advice.prospects and are_plans_of(advice, columns) and result.contains(printed)
   }
 
   claim any machine_table(night, columns) returned printed {
-    are_plans_of(advice, night, columns) and result.contains(printed)
+    night == advice.prospects.forecast()
+      and are_plans_of(advice, columns)
+      and result.contains(printed)
   }
 
-  claim any home_table(night, columns) returned printed {
-    are_plans_of(advice, night, columns) and result.ends_with(printed)
+  claim any home_table(prospects, columns) returned printed {
+    prospects == advice.prospects and are_plans_of(advice, columns) and result.ends_with(printed)
   }
 
-  night = advice.night
+  prospects = advice.prospects
+  night = prospects.forecast()
   var columns: List<Column> = [
     Column { title: "Usual shift", choices: plan.usual_shift(night) },
     Column { title: "Old plan", choices: advice.old_plan },
@@ -42,21 +46,22 @@ pub fn text(advice: Advice) -> Text {
 
   sections: List<Text> = [
     "{headline(advice.recommended is not none, advice.is_exhaustive)}\n",
-    production_table(night, columns),
+    production_table(prospects, columns),
     machine_table(night, columns),
-    home_table(night, columns),
+    home_table(prospects, columns),
   ]
 
   sections.join("\n")
 }
 
-spec fn are_plans_of(advice: Advice, night: Night, columns: [Column]) -> Bool {
+spec fn are_plans_of(advice: Advice, columns: [Column]) -> Bool {
+  night = advice.prospects.forecast()
   compared = [
     Column { title: "Usual shift", choices: night.machines.map(_ => Choice.running(0)) },
     Column { title: "Old plan", choices: advice.old_plan },
   ]
 
-  night == advice.night and match advice.recommended {
+  match advice.recommended {
     some(choices) => columns == compared + [Column { title: "Recommended", choices }]
     none => columns == compared
   }
@@ -69,41 +74,44 @@ table headline(has_plan: Bool, is_exhaustive: Bool) -> Str {
   false | false => "No plan that meets every limit was found, though one may exist."
 }
 
-fn production_table(night: Night, columns: [Column]) -> Text {
-  // Each plan's row has its production, and says "all met" exactly if the plan is valid.
+fn production_table(prospects: Prospects, columns: [Column]) -> Text {
+  // Each plan's row has its production, and says "all met" exactly if it's valid in every wind.
   claim any unicode.format_table(rows, _) returned printed {
-    printed == result and rows.size > 0 and has_totals(rows[1..], night, columns)
+    printed == result and rows.size > 0 and has_totals(rows[1..], prospects, columns)
   }
 
+  night = prospects.forecast()
+  nights = prospects.nights()
   usual_tonnes = plan.production(night, plan.usual_shift(night))
   var rows: List<List<Text>> = [["Plan", "Tonnes/h", "Kept", "Rules"]]
   for done, column in columns {
-    invariant rows.size == 1 + done and has_totals(rows[1..], night, columns[..done])
+    invariant rows.size == 1 + done and has_totals(rows[1..], prospects, columns[..done])
 
     tonnes = plan.production(night, column.choices)
     kept = if usual_tonnes == 0 { "-" } else { "{100 * tonnes / usual_tonnes}%" }
-    rows.push([column.title, tonnes.with_commas(), kept, verdict(night, column.choices)])
+    rows.push([column.title, tonnes.with_commas(), kept, verdict(nights, column.choices)])
   }
 
   unicode.format_table(rows, [:left, :right, :right])
 }
 
-spec fn has_totals(rows: [List<Text>], night: Night, columns: [Column]) -> Bool {
+spec fn has_totals(rows: [List<Text>], prospects: Prospects, columns: [Column]) -> Bool {
   rows.size == columns.size and every at, column in columns {
     rows[at] is [title, tonnes, _, rules]
       and title == column.title
-      and tonnes == decimal_with_commas(rulebook.production(night, column.choices))
-      and (rules == "all met") == rulebook.is_valid(night, column.choices)
+      and tonnes == decimal_with_commas(rulebook.production(prospects.forecast(), column.choices))
+      and (rules == "all met") == rulebook.is_valid_in_all(prospects.every_night(), column.choices)
   }
 }
 
-fn verdict(night: Night, choices: [Choice]) -> Text {
-  claim (result == "all met") == rulebook.is_valid(night, choices)
+fn verdict(nights: [Night], choices: [Choice]) -> Text {
+  claim (result == "all met") == rulebook.is_valid_in_all(nights, choices)
 
-  if plan.is_valid(night, choices) { return "all met" }
+  if plan.is_valid_in_all(nights, choices) { return "all met" }
+  night = nights[0]
   var faults = List<Text>(), homes_over = 0
   for home in 0..night.homes.size {
-    if not plan.meets_limit(night, choices, home) { homes_over += 1 }
+    if nights.any(each => not plan.meets_limit(each, choices, home)) { homes_over += 1 }
   }
 
   if homes_over > 0 {
@@ -151,74 +159,102 @@ spec fn is_machine_row(row: [Text], night: Night, columns: [Column], machine: In
     }
 }
 
-fn home_table(night: Night, columns: [Column]) -> Text {
+fn home_table(prospects: Prospects, columns: [Column]) -> Text {
   // Each home that's picked has a row, which says "over" under any plan that breaks its limit.
   claim any unicode.format_table(rows, _) returned printed {
     result.ends_with(printed)
       and rows.size > 0
-      and rows[0] == ["Home", "Limit"] + columns.map(column => column.title) + ["Margin"]
+      and rows[0]
+        == ["Home", "Limit"]
+          + columns.map(column => column.title)
+          + ["Margin"]
+          + if prospects.has_outlooks() { ["Worst in"] } else { [] }
       and any closest_homes(_, choices) returned homes {
         choices == columns[columns.size - 1].choices
           and rows.size == 1 + homes.size
-          and every rank, home in homes { is_home_row(rows[1 + rank], night, columns, home) }
+          and every rank, home in homes { is_home_row(rows[1 + rank], prospects, columns, home) }
       }
   }
 
-  homes = closest_homes(night, columns[columns.size - 1].choices)
-  var rows: List<List<Text>> = [["Home", "Limit"]]
-  rows[0].append(columns.map(column => column.title))
-  rows[0].push("Margin")
-  rows.append(homes.map(home => home_row(night, columns, home)))
+  nights = prospects.nights()
+  homes = closest_homes(nights, columns[columns.size - 1].choices)
+  var titles: List<Text> = ["Home", "Limit"]
+  titles.append(columns.map(column => column.title))
+  titles.push("Margin")
 
-  var alignments = List.filled(rows[0].size, Align.right)
+  var alignments = List.filled(titles.size, Align.right)
   alignments[0] = :left
-  "Homes closest to their limits ({homes.size} of {night.homes.size}), in dB(A)\n"
+  if prospects.has_outlooks() { titles.push("Worst in") }
+
+  var rows: List<List<Text>> = [titles]
+  rows.append(homes.map(home => home_row(prospects, nights, columns, home)))
+  "Homes closest to their limits ({homes.size} of {nights[0].homes.size}), in dB(A)\n"
     + unicode.format_table(rows, alignments)
 }
 
 // Ranks the homes by their margins, and picks the closest and any that are over.
-fn closest_homes(night: Night, choices: [Choice]) -> List<Size> {
-  margins = List.filled_by(night.homes.size, home => margin(night, choices, home))
-  var homes = List.filled_by(night.homes.size, home => Size(home))
+fn closest_homes(nights: [Night], choices: [Choice]) -> List<Size> {
+  margins = List.filled_by(nights[0].homes.size, home => margin(nights, choices, home))
+  var homes = List.filled_by(margins.size, home => Size(home))
   homes.sort_by(home => (margins[home] is none, margins[home] else 0))
   homes_over = margins.count(each => each is some(decibels) and decibels < 0)
   homes.truncate(max(homes_shown, homes_over))
   homes
 }
 
-fn home_row(night: Night, columns: [Column], home: Size) -> List<Text> {
-  claim is_home_row(result, night, columns, home)
+fn home_row(prospects: Prospects, nights: [Night], columns: [Column], home: Size) -> List<Text> {
+  proved require nights == prospects.every_night()
+  claim is_home_row(result, prospects, columns, home)
 
-  last_margin = margin(night, columns[columns.size - 1].choices, home)
-  var row: List<Text> = [night.homes[home].name, "{night.homes[home].limit}"]
-  row.append(columns.map(column => level_cell(night, column.choices, home)))
-  row.push(if last_margin is some(decibels) { "{decibels}" } else { "-" })
+  last_plan = columns[columns.size - 1].choices
+  listener = prospects.forecast().homes[home]
+  var row: List<Text> = [listener.name, "{listener.limit}"]
+  row.append(columns.map(column => level_cell(nights, column.choices, home)))
+  row.push(margin_cell(margin(nights, last_plan, home)))
+  if prospects.has_outlooks() { row.push(worst_weather(prospects, last_plan, home) else "-") }
   row
 }
 
-spec fn is_home_row(row: [Text], night: Night, columns: [Column], home: Int) -> Bool {
-  listener = night.homes.get(home) else return false
-  row.size == 3 + columns.size and row[0] == listener.name and every at, column in columns {
-    row[2 + at].starts_with("over ") or rulebook.meets_limit(night, column.choices, home)
-  }
+spec fn is_home_row(row: [Text], prospects: Prospects, columns: [Column], home: Int) -> Bool {
+  listener = prospects.forecast().homes.get(home) else return false
+  row.size == columns.size + (if prospects.has_outlooks() { 4 } else { 3 })
+    and row[0] == listener.name
+    and every at, column in columns {
+      row[2 + at].starts_with("over ")
+        or is_met_in_all(prospects.every_night(), column.choices, home)
+    }
 }
 
-// These two return none if every machine is parked.
-fn level_at(night: Night, choices: [Choice], home: Size) -> Level? {
-  // A printed level is above the limit exactly if the plan breaks that limit.
-  claim (result is some(level) and level > night.homes[home].limit)
-    == not rulebook.meets_limit(night, choices, home)
-
-  sound.combined(plan.levels_at(night, choices, home))
+spec fn is_met_in_all(nights: [Night], choices: [Choice], home: Int) -> Bool {
+  every night in nights { rulebook.meets_limit(night, choices, home) }
 }
 
-fn margin(night: Night, choices: [Choice], home: Size) -> sound.Decibels? {
-  night.homes[home].limit - try level_at(night, choices, home)
+// These three return none if every machine is parked. A level is the highest in any of the winds.
+fn level_at(nights: [Night], choices: [Choice], home: Size) -> Level? {
+  // A printed level is above the limit exactly if the plan breaks that limit in some wind.
+  claim (result is some(level) and level > nights[0].homes[home].limit)
+    == not is_met_in_all(nights, choices, home)
+
+  nights.filter_map(night => sound.combined(plan.levels_at(night, choices, home))).max()
 }
 
-fn level_cell(night: Night, choices: [Choice], home: Size) -> Text {
-  claim result.starts_with("over ") or rulebook.meets_limit(night, choices, home)
+fn margin(nights: [Night], choices: [Choice], home: Size) -> Decibels? {
+  nights[0].homes[home].limit - try level_at(nights, choices, home)
+}
 
-  level = level_at(night, choices, home) else return "silent"
-  if level > night.homes[home].limit { "over {level}" } else { "{level}" }
+// A tie goes to the earlier weather.
+fn worst_weather(prospects: Prospects, choices: [Choice], home: Size) -> Text? {
+  margins = prospects.weathers.filter_map(winds => margin(winds.nights, choices, home))
+  prospects.weathers[try margins.find_min_by(decibels => decibels)].name
+}
+
+fn level_cell(nights: [Night], choices: [Choice], home: Size) -> Text {
+  claim result.starts_with("over ") or is_met_in_all(nights, choices, home)
+
+  level = level_at(nights, choices, home) else return "silent"
+  if level > nights[0].homes[home].limit { "over {level}" } else { "{level}" }
+}
+
+fn margin_cell(least: Decibels?) -> Text {
+  if least is some(decibels) { "{decibels}" } else { "-" }
 }

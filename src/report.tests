@@ -1,7 +1,9 @@
 import ./model
 import ./night { Home, Machine, Mode }
 import ./old_plan
+import ./samples { only, small_site_under }
 import ./search { Effort }
+import ./site
 
 // One machine, which each of the homes A to G hears at 30 dB.
 fn report_for(limits: [Level], must_run: Bool) -> Text {
@@ -12,7 +14,7 @@ fn report_for(limits: [Level], must_run: Bool) -> Text {
     machines: [Machine { name: "Pump", role: :other(must_run), modes: [mode] }],
   }
 
-  text(Advice.new(night, old_plan.loudest_first(night)))
+  text(Advice.new(only(night), old_plan.loudest_first(night)))
 }
 
 fn homes_in(report: Str) -> Text {
@@ -40,7 +42,7 @@ test "a search that was cut short isn't reported as the best" {
   var cut_short = 0
   for seed in 0..200 {
     night = model.random_night(u64(seed))
-    advice = Advice.new(night, old_plan.loudest_first(night), Effort { partial_plans: 1 })
+    advice = Advice.new(only(night), old_plan.loudest_first(night), Effort { partial_plans: 1 })
     expect text(advice).contains("may exist") == not advice.is_exhaustive
     if not advice.is_exhaustive { cut_short += 1 }
   }
@@ -64,8 +66,8 @@ fn night_with_pumps(count: Int) -> Night {
 test "a search that found no plan says so, and whether it was cut short" {
   night = night_with_pumps(3)
   old_choices = old_plan.loudest_first(night)
-  cut_short = text(Advice.new(night, old_choices, Effort { partial_plans: 1 }))
-  finished = text(Advice.new(night, old_choices))
+  cut_short = text(Advice.new(only(night), old_choices, Effort { partial_plans: 1 }))
+  finished = text(Advice.new(only(night), old_choices))
   expect cut_short.lines()[0] == "No plan that meets every limit was found, though one may exist."
   expect finished.lines()[0]
     == "No plan meets every limit. The machines that must run are too loud."
@@ -73,6 +75,19 @@ test "a search that found no plan says so, and whether it was cut short" {
 }
 
 test "an old plan that parks a machine that must run is shown as broken" {
-  report = text(Advice.new(night_with_pumps(1), [:parked]))
+  report = text(Advice.new(only(night_with_pumps(1)), [:parked]))
   expect report.contains("Old plan            0     -  BROKEN: P0 must run\n")
+}
+
+fn report_under(outlooks: Str) -> Text {
+  prospects = Prospects.predict(site.read(small_site_under(outlooks)))
+  text(Advice.new(prospects, old_plan.loudest_first(prospects.forecast())))
+}
+
+test "a home is counted once, at its highest level, and a tie goes to the earlier weather" {
+  frost = `{"name": "frost", "wind_from": 0, "wind_speed": 0, "inversion": true, "swing": 10}`
+  report = report_under(frost + "," + frost.replace("frost", "more frost"))
+  expect report.contains("Old plan            0    0%  BROKEN: over the limit at 1 home; EX1 lacks")
+  expect report.contains("Home  Limit  Usual shift   Old plan  Recommended  Margin  Worst in\n")
+  expect report.contains("Farm   40.0    over 45.5  over 40.1         22.0    18.0  frost\n")
 }

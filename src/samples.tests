@@ -1,5 +1,6 @@
 // Inputs that several modules' tests share.
 import ./night { Night }
+import ./prospects { Prospects, Winds }
 import ./site
 
 // A digger with two trucks, and a pump, 1 km west of a farm on a calm night.
@@ -55,4 +56,9 @@ pub fn small_night(limit: Str = "40") -> Night {
 // `outlooks` is the inside of a JSON list.
 pub fn small_site_under(outlooks: Str) -> Text {
   small_site_with(`"homes"`, "\"outlooks\": [{outlooks}], \"homes\"")
+}
+
+// A night with no outlooks.
+pub fn only(night: Night) -> Prospects {
+  Prospects { weathers: [Winds { name: "forecast", nights: [night] }] }
 }
