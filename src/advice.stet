@@ -11,7 +11,8 @@ pub type Advice {
   pub readonly prospects: Prospects,
   pub readonly old_plan: List<Choice>,
   pub readonly recommended: List<Choice>?,  // none if no valid plan was found
-  pub readonly is_exhaustive: Bool,         // whether the search ruled out anything better
+  pub readonly is_exhaustive: Bool,  // whether the search ruled out anything better
+  pub readonly alone: List<Outcome>,  // for each weather, the best plan if only it had to be met
 }
   // In every wind, every home's limit is met, each machine has one mode, and no digger lacks
   // trucks.
@@ -27,6 +28,25 @@ pub type Advice {
   claim if @is_exhaustive {
     rulebook.is_best_in_all(@prospects.every_night(), @recommended)
   }
+
+  claim @alone.size == @prospects.weathers.size and every at, winds in @prospects.weathers {
+    is_fair_alone(winds.nights, @alone[at], @recommended, @old_plan)
+  }
+
+// The same rules hold for one weather's own plan, and no plan in the report beats it there.
+spec fn is_fair_alone(
+  nights: [Night],
+  alone: Outcome,
+  recommended: List<Choice>?,
+  old_plan: [Choice],
+) -> Bool {
+  night = nights.first() else return false
+  (if alone.choices is some(choices) { rulebook.is_valid_in_all(nights, choices) })
+    and (if alone.is_exhaustive { rulebook.is_best_in_all(nights, alone.choices) })
+    and is_no_worse(nights, alone.choices, plan.usual_shift(night))
+    and is_no_worse(nights, alone.choices, old_plan)
+    and (if recommended is some(choices) { is_no_worse(nights, alone.choices, choices) })
+}
 
 spec fn is_no_worse(nights: [Night], best: List<Choice>?, other: [Choice]) -> Bool {
   night = nights.first() else return false
@@ -47,7 +67,33 @@ pub fn Advice.new(prospects: Prospects, old_plan: [Choice], effort: Effort = Eff
   }
 
   best = best_for(prospects.nights(), old_plan, effort)
-  Advice { prospects, old_plan, recommended: best.choices, is_exhaustive: best.is_exhaustive }
+  alone: List<Outcome> = if prospects.has_outlooks() {
+    prospects.weathers.map(winds => best_alone(winds.nights, old_plan, best.choices, effort))
+  } else {
+    [best]
+  }
+
+  Advice {
+    prospects,
+    old_plan,
+    recommended: best.choices,
+    is_exhaustive: best.is_exhaustive,
+    alone,
+  }
+}
+
+// If this search stops early, the plan for every weather may be better than what it finds.
+fn best_alone(
+  nights: [Night],
+  old_plan: [Choice],
+  recommended: List<Choice>?,
+  effort: Effort,
+) -> Outcome {
+  claim is_fair_alone(nights, result, recommended, old_plan)
+
+  best = best_for(nights, old_plan, effort)
+  choices = recommended else return best
+  Outcome { ..best, choices: better_of(nights, best.choices, choices) }
 }
 
 // On a tie, the usual shift comes first, since nothing has to change. The search's plan comes next,

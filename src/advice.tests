@@ -71,3 +71,30 @@ test "the old plan is judged in every weather, and one that an outlook breaks ma
 
   expect losses > 0
 }
+
+test "each weather's own plan is the best there is for it, unless the search says otherwise" {
+  effort = each(Effort {}, Effort { lineups: 1, partial_plans: 1 })
+  var misses = 0
+  for seed in 0..300 {
+    prospects = model.random_prospects(u64(seed))
+    advice = Advice.new(prospects, old_plan.loudest_first(prospects.forecast()), effort)
+    var shown: List<List<Choice>> = [plan.usual_shift(prospects.forecast()), advice.old_plan]
+    if advice.recommended is some(choices) { shown.push(choices) }
+    for at, winds in prospects.weathers {
+      tonnes = advice.alone[at].choices.map(choices => {
+        model.tonnes_in_all(winds.nights, choices) else panic("the plan breaks a rule")
+      })
+
+      for choices in shown {
+        expect (tonnes else -1) >= (model.tonnes_in_all(winds.nights, choices) else -1)
+      }
+
+      if tonnes != model.most_tonnes_in_all(winds.nights) {
+        expect not advice.alone[at].is_exhaustive
+        misses += 1
+      }
+    }
+  }
+
+  expect (misses == 0) == (effort == Effort {})
+}

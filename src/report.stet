@@ -3,13 +3,15 @@ import unicode { Align }
 import ./advice { Advice }
 import ./night { Night }
 import ./plan { Choice }
-import ./prospects { Prospects }
+import ./prospects { Prospects, Winds }
 import ./rulebook
+import ./search { Outcome }
 import ./sound { Decibels, Level }
 
 const homes_shown = 5
 
 data Column { title: Text, choices: List<Choice> }
+data Closest { name: Text, margin: Decibels }
 
 pub fn text(advice: Advice) -> Text {
   // The first line says whether there's a plan, and whether anything better was ruled out.
@@ -32,7 +34,16 @@ pub fn text(advice: Advice) -> Text {
   }
 
   claim any home_table(prospects, columns) returned printed {
-    prospects == advice.prospects and are_plans_of(advice, columns) and result.ends_with(printed)
+    prospects == advice.prospects
+      and are_plans_of(advice, columns)
+      and result.contains(printed)
+      and (prospects.has_outlooks() or result.ends_with(printed))
+  }
+
+  claim if advice.prospects.has_outlooks() {
+    any weather_table(given, columns) returned printed {
+      given == advice and are_plans_of(advice, columns) and result.ends_with(printed)
+    }
   }
 
   prospects = advice.prospects
@@ -44,13 +55,14 @@ pub fn text(advice: Advice) -> Text {
 
   if advice.recommended is some(choices) { columns.push(Column { title: "Recommended", choices }) }
 
-  sections: List<Text> = [
+  var sections: List<Text> = [
     "{headline(advice.recommended is not none, advice.is_exhaustive)}\n",
     production_table(prospects, columns),
     machine_table(night, columns),
     home_table(prospects, columns),
   ]
 
+  if prospects.has_outlooks() { sections.push(weather_table(advice, columns)) }
   sections.join("\n")
 }
 
@@ -229,7 +241,70 @@ spec fn is_met_in_all(nights: [Night], choices: [Choice], home: Int) -> Bool {
   every night in nights { rulebook.meets_limit(night, choices, home) }
 }
 
-// These three return none if every machine is parked. A level is the highest in any of the winds.
+fn weather_table(advice: Advice, columns: [Column]) -> Text {
+  // Each weather has a row, in order, which ends with what its own plan produces.
+  claim any unicode.format_table(rows, _) returned printed {
+    result.ends_with(printed)
+      and rows.size == 1 + advice.prospects.weathers.size
+      and every at, winds in advice.prospects.weathers {
+        is_weather_row(rows[1 + at], winds, columns, advice.alone[at])
+      }
+  }
+
+  var titles: List<Text> = ["Weather"]
+  titles.append(columns.map(column => column.title))
+  titles.append(["Closest home", "Alone"])
+
+  var alignments = List.filled(titles.size, Align.right)
+  alignments[0] = :left
+  alignments[1 + columns.size] = :left
+
+  weathers = advice.prospects.weathers
+  var rows: List<List<Text>> = [titles]
+  rows.append(
+    List.filled_by(weathers.size, at => weather_row(weathers[at], columns, advice.alone[at]))
+  )
+  "Least margin in each weather, in dB(A), and tonnes/h if planned for alone\n"
+    + unicode.format_table(rows, alignments)
+}
+
+fn weather_row(winds: Winds, columns: [Column], alone: Outcome) -> List<Text> {
+  claim is_weather_row(result, winds, columns, alone)
+
+  night = winds.nights[0]
+  closest = columns.map(column => closest_home(winds.nights, column.choices))
+  var row: List<Text> = [winds.name]
+  row.append(closest.map(home => margin_cell(home?.margin)))
+  row.push(closest[columns.size - 1]?.name else "-")
+  row.push(alone_cell(night, alone))
+  row
+}
+
+spec fn is_weather_row(row: [Text], winds: Winds, columns: [Column], alone: Outcome) -> Bool {
+  row.size == 3 + columns.size
+    and row[0] == winds.name
+    and is_alone_cell(row[2 + columns.size], winds.nights[0], alone)
+}
+
+fn alone_cell(night: Night, alone: Outcome) -> Text {
+  claim is_alone_cell(result, night, alone)
+
+  choices = alone.choices else return if alone.is_exhaustive { "no plan" } else { "none found" }
+  tonnes = plan.production(night, choices).with_commas()
+  if alone.is_exhaustive { tonnes } else { "at least {tonnes}" }
+}
+
+spec fn is_alone_cell(cell: Text, night: Night, alone: Outcome) -> Bool {
+  match (alone.choices, alone.is_exhaustive) {
+    (some(choices), true) => cell == decimal_with_commas(rulebook.production(night, choices))
+    (some(choices), false) =>
+      cell == "at least ".bytes + decimal_with_commas(rulebook.production(night, choices))
+    (none, true) => cell == "no plan"
+    (none, false) => cell == "none found"
+  }
+}
+
+// These four return none if every machine is parked. A level is the highest in any of the winds.
 fn level_at(nights: [Night], choices: [Choice], home: Size) -> Level? {
   // A printed level is above the limit exactly if the plan breaks that limit in some wind.
   claim (result is some(level) and level > nights[0].homes[home].limit)
@@ -240,6 +315,14 @@ fn level_at(nights: [Night], choices: [Choice], home: Size) -> Level? {
 
 fn margin(nights: [Night], choices: [Choice], home: Size) -> Decibels? {
   nights[0].homes[home].limit - try level_at(nights, choices, home)
+}
+
+// A tie goes to the earlier home.
+fn closest_home(nights: [Night], choices: [Choice]) -> Closest? {
+  var margins = List<Decibels>()
+  for home in 0..nights[0].homes.size { margins.push(try margin(nights, choices, home)) }
+  home = try margins.find_min_by(decibels => decibels)
+  Closest { name: nights[0].homes[home].name, margin: margins[home] }
 }
 
 // A tie goes to the earlier weather.

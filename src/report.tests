@@ -91,3 +91,33 @@ test "a home is counted once, at its highest level, and a tie goes to the earlie
   expect report.contains("Home  Limit  Usual shift   Old plan  Recommended  Margin  Worst in\n")
   expect report.contains("Farm   40.0    over 45.5  over 40.1         22.0    18.0  frost\n")
 }
+
+test "a weather's own search says when it was cut short" {
+  var crowded = night_with_pumps(3)
+  for edit machine in crowded.machines {
+    for edit mode in machine.modes { mode.tonnes = 500 }
+  }
+
+  var roomy = copy crowded
+  for edit machine in roomy.machines {
+    for edit mode in machine.modes { mode.levels = mode.levels.map(level => level - 2.0) }
+  }
+
+  weathers: List<Winds> = [
+    Winds { name: "forecast", nights: [roomy] },
+    Winds { name: "frost", nights: [crowded] },
+  ]
+  prospects = Prospects { weathers }
+  old_choices = old_plan.loudest_first(roomy)
+  cut_short = text(Advice.new(prospects, old_choices, Effort { partial_plans: 1 }))
+  expect cut_short.ends_with("""
+    forecast         -0.8      -0.8  East          at least 1,500
+    frost            -2.8      -2.8  East              none found
+
+    """)
+  expect text(Advice.new(prospects, old_choices)).ends_with("""
+    forecast         -0.8      -0.8  East            1,500
+    frost            -2.8      -2.8  East          no plan
+
+    """)
+}
