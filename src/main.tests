@@ -1,8 +1,9 @@
 // These tests run the real main, and the real Python, on a simulated machine.
 import glue
 import server/scenarios { CommandResult, run_command, start_command }
+import ./cases
 import ./old_module { OldModule }
-import ./samples { small_site, small_site_with }
+import ./samples { small_site, small_site_with, with_outlooks }
 
 fn expect_result(source: Str, expected: CommandResult) {
   scenarios.run(main, autostart: false, files: [("site.json", source)], () => {
@@ -105,4 +106,195 @@ test "a damaged site is refused or planned, and never panics" {
       expect report.text(advice).contains("Usual shift")
     }
   }
+}
+
+test "one plan meets every limit in every weather" with scenarios {
+  stdout = """
+    The recommended plan meets every limit, and no valid plan produces more.
+
+    Plan         Tonnes/h  Kept  Rules
+    Usual shift     1,130  100%  BROKEN: over the limit at 2 homes
+    Old plan          880   77%  BROKEN: over the limit at 1 home
+    Recommended       800   70%  all met
+
+    Machine  Usual shift  Old plan  Recommended
+    EX1      full         full      full
+      T1     full         full      slow
+      T2     full         full      slow
+    Dozer    top dump     parked    low dump
+
+    Homes closest to their limits (2 of 2), in dB(A)
+    Home       Limit  Usual shift   Old plan  Recommended  Margin  Worst in
+    Old Dairy   40.5    over 43.0  over 41.5         40.0     0.5  backing
+    Hillview    41.0    over 42.6       37.9         36.8     4.2  forecast
+
+    Least margin in each weather, in dB(A), and tonnes/h if planned for alone
+    Weather   Usual shift  Old plan  Recommended  Closest home  Alone
+    forecast         -1.6       2.6          4.0  Old Dairy     1,050
+    backing          -2.5      -1.0          0.5  Old Dairy       850
+    still            -2.4      -0.6          1.0  Old Dairy       800
+
+    """
+  source = with_outlooks(cases.bench_and_dumps, [
+    `{"name": "backing", "wind_from": 230, "wind_speed": 3, "swing": 10}`,
+    `{"name": "still", "wind_from": 270, "wind_speed": 0, "inversion": true}`,
+  ])
+  expect_result(source, CommandResult { stdout })
+}
+
+test "a swing is tried every 5 degrees and at both ends, across north" with scenarios {
+  stdout = """
+    The recommended plan meets every limit, and no valid plan produces more.
+
+    Plan         Tonnes/h  Kept  Rules
+    Usual shift       300  100%  BROKEN: over the limit at 2 homes
+    Old plan          300  100%  BROKEN: over the limit at 2 homes
+    Recommended       230   76%  all met
+
+    Machine  Usual shift  Old plan  Recommended
+    Dozer    full         full      first gear
+
+    Homes closest to their limits (2 of 2), in dB(A)
+    Home           Limit  Usual shift   Old plan  Recommended  Margin  Worst in
+    Creek Cottage   36.0    over 38.4  over 38.4         36.0     0.0  northerly
+    Southgate       38.0    over 40.3  over 40.3         37.9     0.1  northerly
+
+    Least margin in each weather, in dB(A), and tonnes/h if planned for alone
+    Weather    Usual shift  Old plan  Recommended  Closest home   Alone
+    forecast           1.7       1.7          4.1  Southgate        300
+    northerly         -2.4      -2.4          0.0  Creek Cottage    230
+
+    """
+  source = with_outlooks(cases.dozer_with_gears, [
+    `{"name": "northerly", "wind_from": 355, "wind_speed": 3, "swing": 22}`,
+  ])
+  expect_result(source, CommandResult { stdout })
+}
+
+test "there's no plan if no one plan suits every weather" with scenarios {
+  stdout = """
+    No plan meets every limit. The machines that must run are too loud.
+
+    Plan         Tonnes/h  Kept  Rules
+    Usual shift       200  100%  BROKEN: over the limit at 1 home
+    Old plan          200  100%  BROKEN: over the limit at 1 home
+
+    Machine  Usual shift  Old plan
+    Pump     west sump    west sump
+    Dozer    on           on
+
+    Homes closest to their limits (2 of 2), in dB(A)
+    Home       Limit  Usual shift   Old plan  Margin  Worst in
+    Westbrook   35.0    over 41.1  over 41.1    -6.1  easterly
+    Eastleigh   35.0         33.9       33.9     1.1  forecast
+
+    Least margin in each weather, in dB(A), and tonnes/h if planned for alone
+    Weather   Usual shift  Old plan  Closest home    Alone
+    forecast          1.1       1.1  Eastleigh         200
+    easterly         -6.1      -6.1  Westbrook           0
+    frost            -4.6      -4.6  Westbrook     no plan
+
+    """
+  source = with_outlooks(cases.pump_between_homes, [
+    `{"name": "easterly", "wind_from": 90, "wind_speed": 3}`,
+    `{"name": "frost", "wind_from": 0, "wind_speed": 0, "inversion": true}`,
+  ])
+  expect_result(source, CommandResult { exit_code: 1, stdout })
+}
+
+test "machines are heard together in one wind at a time" with scenarios {
+  stdout = """
+    The recommended plan meets every limit, and no valid plan produces more.
+
+    Plan         Tonnes/h  Kept  Rules
+    Usual shift       410  100%  all met
+    Old plan          410  100%  all met
+    Recommended       410  100%  all met
+
+    Machine  Usual shift  Old plan  Recommended
+    D1       full         full      full
+    D2       full         full      full
+
+    Homes closest to their limits (5 of 6), in dB(A)
+    Home    Limit  Usual shift  Old plan  Recommended  Margin  Worst in
+    Midway   41.1         41.1      41.1         41.1     0.0  forecast
+    C        35.0         27.3      27.3         27.3     7.7  forecast
+    D        35.0         26.2      26.2         26.2     8.8  easterly
+    A        35.0         21.9      21.9         21.9    13.1  forecast
+    B        35.0         20.9      20.9         20.9    14.1  forecast
+
+    Least margin in each weather, in dB(A), and tonnes/h if planned for alone
+    Weather   Usual shift  Old plan  Recommended  Closest home  Alone
+    forecast          0.0       0.0          0.0  Midway          410
+    easterly          0.0       0.0          0.0  Midway          410
+
+    """
+  source = with_outlooks(cases.home_between_dozers, [
+    `{"name": "easterly", "wind_from": 90, "wind_speed": 3}`,
+  ])
+  expect_result(source, CommandResult { stdout })
+}
+
+test "a plan that parks everything has no margins" with scenarios {
+  stdout = """
+    The recommended plan meets every limit, and no valid plan produces more.
+
+    Plan         Tonnes/h  Kept  Rules
+    Usual shift       300  100%  BROKEN: over the limit at 1 home
+    Old plan          300  100%  BROKEN: over the limit at 1 home
+    Recommended         0    0%  all met
+
+    Machine  Usual shift  Old plan  Recommended
+    Dozer    full         full      parked
+
+    Homes closest to their limits (1 of 1), in dB(A)
+    Home      Limit  Usual shift   Old plan  Recommended  Margin  Worst in
+    Hillview   35.0    over 43.3  over 43.3       silent       -  -
+
+    Least margin in each weather, in dB(A), and tonnes/h if planned for alone
+    Weather   Usual shift  Old plan  Recommended  Closest home  Alone
+    forecast          0.7       0.7            -  -               300
+    change           -8.3      -8.3            -  -                 0
+
+    """
+  source =
+    with_outlooks(cases.lone_dozer, [`{"name": "change", "wind_from": 270, "wind_speed": 3}`])
+  expect_result(source, CommandResult { stdout })
+}
+
+test "an empty list of outlooks changes nothing" with scenarios {
+  stdout = """
+    The recommended plan meets every limit, and no valid plan produces more.
+
+    Plan         Tonnes/h  Kept  Rules
+    Usual shift     1,130  100%  BROKEN: over the limit at 1 home
+    Old plan          880   77%  all met
+    Recommended     1,050   92%  all met
+
+    Machine  Usual shift  Old plan  Recommended
+    EX1      full         full      full
+      T1     full         full      full
+      T2     full         full      full
+    Dozer    top dump     parked    low dump
+
+    Homes closest to their limits (2 of 2), in dB(A)
+    Home       Limit  Usual shift  Old plan  Recommended  Margin
+    Old Dairy   40.5         39.4      37.9         38.4     2.1
+    Hillview    41.0    over 42.6      37.9         38.6     2.4
+
+    """
+  source = with_outlooks(cases.bench_and_dumps, [])
+  expect_result(source, CommandResult { stdout })
+}
+
+test "an outlook can't be named as the forecast is" with scenarios {
+  outlook = `{"name": "Forecast", "wind_from": 270, "wind_speed": 3}`
+  stderr = "quieter-night: two weathers are named \"Forecast\"\n"
+  expect_result(with_outlooks(cases.lone_dozer, [outlook]), CommandResult { exit_code: 2, stderr })
+}
+
+test "a swing can't be more than 180 degrees" with scenarios {
+  outlook = `{"name": "change", "wind_from": 270, "wind_speed": 3, "swing": 181}`
+  stderr = "quieter-night: \"outlooks[0].swing\": must be 0 to 180\n"
+  expect_result(with_outlooks(cases.lone_dozer, [outlook]), CommandResult { exit_code: 2, stderr })
 }

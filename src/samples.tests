@@ -54,8 +54,10 @@ pub fn small_night(limit: Str = "40") -> Night {
 }
 
 // `outlooks` is the inside of a JSON list.
-pub fn small_site_under(outlooks: Str) -> Text {
-  small_site_with(`"homes"`, "\"outlooks\": [{outlooks}], \"homes\"")
+pub fn small_site_under(outlooks: Str) -> Text { with_outlooks(small_site, [outlooks]) }
+
+pub fn with_outlooks(source: Str, outlooks: [Str]) -> Text {
+  source.replace(`"homes"`, "\"outlooks\": [{outlooks.join(", ")}], \"homes\"")
 }
 
 // A night with no outlooks.
