@@ -4,6 +4,7 @@ import ./night { Machine, Mode, Night }
 import ./plan
 import ./rulebook
 import ./search { Effort, Outcome }
+import ./sound { Level }
 
 // One home in one wind, by their positions.
 data Hearing { wind: Size, home: Size }
@@ -22,13 +23,43 @@ pub fn best_plan(nights: [Night], effort: Effort = Effort {}) -> Outcome {
   found
 }
 
+// Leaves out a wind at a home if every mode is at least as loud there in another. A plan that meets
+// the limit in that one meets it in both, and the search is slower for each limit that it's given.
+// The search is slower for each limit that it's given, and most follow from others, so those are
+// left out. A single wind keeps every home, since a search that stops early could answer
+// differently.
 fn hearings_of(nights: [Night]) -> List<Hearing> {
+  home_count = nights[0].homes.size
+  if nights.size == 1 {
+    return List.filled_by(home_count, home => Hearing { wind: 0, home })
+  }
+
   var hearings = List<Hearing>()
-  for home in 0..nights[0].homes.size {
-    for wind in 0..nights.size { hearings.push(Hearing { wind, home }) }
+  for home in 0..home_count {
+    for wind in 0..nights.size {
+      hearing = Hearing { wind, home }
+      if hearings.any(kept => kept.is_as_strict_as(hearing, nights)) { continue }
+      hearings.retain(kept => not hearing.is_as_strict_as(kept, nights))
+      hearings.push(hearing)
+    }
   }
 
   hearings
+}
+
+// Whether every mode comes at least as close to this limit, so that a plan that meets it meets
+// both.
+fn Hearing.is_as_strict_as(self, other: Hearing, nights: [Night]) -> Bool {
+  gap = nights[0].homes[@home].limit - nights[0].homes[other.home].limit
+  every at, machine in nights[0].machines {
+    every mode in 0..machine.modes.size {
+      @level(nights, at, mode) >= other.level(nights, at, mode) + gap
+    }
+  }
+}
+
+fn Hearing.level(self, nights: [Night], machine: Size, mode: Size) -> Level {
+  nights[@wind].machines[machine].modes[mode].levels[@home]
 }
 
 fn merged(nights: [Night], hearings: [Hearing]) -> Night {
@@ -43,7 +74,7 @@ fn merged_machine(nights: [Night], hearings: [Hearing], at: Size) -> Machine {
   machine = nights[0].machines[at]
   modes = List.filled_by(machine.modes.size, mode => Mode {
     ..machine.modes[mode],
-    levels: hearings.map(each => nights[each.wind].machines[at].modes[mode].levels[each.home]),
+    levels: hearings.map(each => each.level(nights, at, mode)),
   })
 
   Machine { name: machine.name, role: machine.role, modes }
