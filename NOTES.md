@@ -29,14 +29,17 @@ None.
   `inversion`, it has none.
 - The old plan starts from the usual shift and only parks machines. It's printed even if it breaks a
   rule, and a digger that it leaves short of trucks counts as producing nothing.
-- If plans tie on production, the usual shift is preferred, then the search's plan, then the old one.
-  So a night that's already quiet enough is left alone, unless another mode would produce more.
+- If plans tie on production, the usual shift is preferred, then the search's plan, then the old one,
+  then one that was found for a weather alone and suits them all. So a night that's already quiet
+  enough is left alone, unless another mode would produce more.
 - The search's plan parks any machine that adds no production, unless it has `must_run`. Only a
   machine in `others` can have that.
 - The search doesn't try for the widest margin among equally productive plans.
 - If a digger has too many ways to run its trucks to try them all, the first line always says that a
   plan, or a better one, "may exist". It says so even if the machines that must run are too loud
   together, though not if one of them is too loud alone.
+- The first line speaks for the search over every weather. If that stops early, it says "may exist",
+  even where a weather's "Alone" shows that nothing better does.
 - The search is bounded by counts and not by time, so the same file always gives the same report.
 - "Kept" is a share of the usual shift's production, rounded down.
 - The report lists the five homes with the least margin, and any others that are over their limits.

@@ -1,5 +1,6 @@
 // Decides what to recommend. The old module's plan and the usual shift may break a rule, so every
 // plan is checked here, and the claims say that no Advice can skip that check.
+import parallel
 import ./all_winds
 import ./night { Night }
 import ./plan { Choice }
@@ -29,8 +30,10 @@ pub type Advice {
     rulebook.is_best_in_all(@prospects.every_night(), @recommended)
   }
 
-  claim @alone.size == @prospects.weathers.size and every at, winds in @prospects.weathers {
-    is_fair_alone(winds.nights, @alone[at], @recommended, @old_plan)
+  // With no outlooks, there's nothing to plan for alone.
+  claim @alone.size == if @prospects.has_outlooks() { @prospects.weathers.size } else { 0 }
+  claim @alone.size <= @prospects.weathers.size and every at, own in @alone {
+    is_fair_alone(@prospects.weathers[at].nights, own, @recommended, @old_plan)
   }
 
 // The same rules hold for one weather's own plan, and no plan in the report beats it there.
@@ -66,13 +69,18 @@ pub fn Advice.new(prospects: Prospects, old_plan: [Choice], effort: Effort = Eff
     choices == usual or rulebook.production(night, choices) > rulebook.production(night, usual)
   }
 
-  best = best_for(prospects.nights(), old_plan, effort)
-  alone: List<Outcome> = if prospects.has_outlooks() {
-    prospects.weathers.map(winds => best_alone(winds.nights, old_plan, best.choices, effort))
-  } else {
-    [best]
-  }
+  nights = prospects.nights()
+  weathers =
+    prospects.weathers[..if prospects.has_outlooks() { prospects.weathers.size } else { 0 }]
+  (together, apart) = parallel.both_complete(
+    () => best_for(nights, old_plan, effort),
+    () => parallel.map(weathers, winds => best_for(winds.nights, old_plan, effort)),
+  )
 
+  // A search that stops early may be beaten by a plan that was found for other weathers.
+  var best = together
+  for own in apart { best = improved(nights, best, own.choices) }
+  alone = List.filled_by(apart.size, at => improved(weathers[at].nights, apart[at], best.choices))
   Advice {
     prospects,
     old_plan,
@@ -82,20 +90,6 @@ pub fn Advice.new(prospects: Prospects, old_plan: [Choice], effort: Effort = Eff
   }
 }
 
-// If this search stops early, the plan for every weather may be better than what it finds.
-fn best_alone(
-  nights: [Night],
-  old_plan: [Choice],
-  recommended: List<Choice>?,
-  effort: Effort,
-) -> Outcome {
-  claim is_fair_alone(nights, result, recommended, old_plan)
-
-  best = best_for(nights, old_plan, effort)
-  choices = recommended else return best
-  Outcome { ..best, choices: better_of(nights, best.choices, choices) }
-}
-
 // On a tie, the usual shift comes first, since nothing has to change. The search's plan comes next,
 // since the old one may have trucks running for a digger that's parked.
 fn best_for(nights: [Night], old_plan: [Choice], effort: Effort) -> Outcome {
@@ -103,6 +97,11 @@ fn best_for(nights: [Night], old_plan: [Choice], effort: Effort) -> Outcome {
   var best = better_of(nights, none, plan.usual_shift(nights[0]))
   if found.choices is some(choices) { best = better_of(nights, best, choices) }
   Outcome { choices: better_of(nights, best, old_plan), is_exhaustive: found.is_exhaustive }
+}
+
+fn improved(nights: [Night], best: Outcome, rival: List<Choice>?) -> Outcome {
+  choices = rival else return best
+  Outcome { ..best, choices: better_of(nights, best.choices, choices) }
 }
 
 fn better_of(nights: [Night], best: List<Choice>?, rival: [Choice]) -> List<Choice>? {

@@ -80,8 +80,10 @@ test "each weather's own plan is the best there is for it, unless the search say
     advice = Advice.new(prospects, old_plan.loudest_first(prospects.forecast()), effort)
     var shown: List<List<Choice>> = [plan.usual_shift(prospects.forecast()), advice.old_plan]
     if advice.recommended is some(choices) { shown.push(choices) }
-    for at, winds in prospects.weathers {
-      tonnes = advice.alone[at].choices.map(choices => {
+    expect advice.alone.size == prospects.weathers.size or not prospects.has_outlooks()
+    for at, own in advice.alone {
+      winds = prospects.weathers[at]
+      tonnes = own.choices.map(choices => {
         model.tonnes_in_all(winds.nights, choices) else panic("the plan breaks a rule")
       })
 
@@ -90,11 +92,30 @@ test "each weather's own plan is the best there is for it, unless the search say
       }
 
       if tonnes != model.most_tonnes_in_all(winds.nights) {
-        expect not advice.alone[at].is_exhaustive
+        expect not own.is_exhaustive
         misses += 1
       }
     }
   }
 
   expect (misses == 0) == (effort == Effort {})
+}
+
+test "a plan that was found for one weather is recommended if it's better and suits them all" {
+  feeble = Effort { lineups: 1, partial_plans: 1 }
+  var rescues = 0
+  for seed in 0..600 {
+    prospects = model.random_prospects(u64(seed))
+    nights = model.random_winds(u64(seed))
+    old_choices = old_plan.loudest_first(nights[0])
+    advice = Advice.new(prospects, old_choices, feeble)
+    tonnes = advice.recommended.map(choices => plan.production(nights[0], choices)) else -1
+    for own in advice.alone {
+      expect tonnes >= (model.tonnes_in_all(nights, own.choices else continue) else -1)
+    }
+
+    if advice.recommended != best_for(nights, old_choices, feeble).choices { rescues += 1 }
+  }
+
+  expect rescues > 0
 }
