@@ -12,18 +12,19 @@ import sys
 
 sys.dont_write_bytecode = True
 from large import level, make_site
-from report import judge, odd_site, roster, run_and_check
+from report import judge, odd_site, roster, run_and_check, winds
 
 
 def lineups_by_crew(site):
     """Every way to run each digger with its trucks, and each other machine, as (tonnes, energies).
 
-    The energies are fractions of each home's limit.
+    The energies are fractions of each home's limit, in each wind.
     """
     def energies(mode):
-        return [10 ** (round(level(site, [mode], home) - home["limit"], 1) / 10) for home in site["homes"]]
+        return [10 ** (round(level(wind, [mode], home) - home["limit"], 1) / 10) for wind, home in hearings]
 
-    parked = (0, [0.0] * len(site["homes"]))
+    hearings = list(itertools.product(winds(site), site["homes"]))
+    parked = (0, [0.0] * len(hearings))
     for digger in site["diggers"]:
         lineups = [parked]
         for digging in digger["modes"]:
@@ -70,7 +71,8 @@ def bounds_for(crews, home):
 def most_tonnes(site, known=-1):
     """Returns `known` if no valid plan produces more than that."""
     crews = [unbeaten(lineups) for lineups in lineups_by_crew(site)]
-    bounds = list(zip(*(bounds_for(crews, home) for home in range(len(site["homes"])))))
+    limit_count = len(winds(site)) * len(site["homes"])
+    bounds = list(zip(*(bounds_for(crews, home) for home in range(limit_count))))
 
     def visit(at, tonnes, room, best):
         for left, (energies, most) in zip(room, bounds[at]):
@@ -82,7 +84,7 @@ def most_tonnes(site, known=-1):
             best = visit(at + 1, tonnes + more, list(map(operator.sub, room, energies)), best)
         return best
 
-    return visit(0, 0, [1.0] * len(site["homes"]), known)
+    return visit(0, 0, [1.0] * limit_count, known)
 
 
 def check_the_reference():

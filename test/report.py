@@ -68,10 +68,34 @@ def roster(site):
     return modes | {other["name"]: other["modes"] for other in site["others"]}
 
 
+def weathers(site):
+    """For each weather's name, a copy of the site in which only that weather has to be met."""
+    alone = {"forecast": dict(site, outlooks=[])}
+    for outlook in site.get("outlooks", []):
+        alone[outlook["name"]] = dict(site, weather=None, outlooks=[outlook])
+    return alone
+
+
+def winds(site):
+    """A copy of the site for each direction of each weather, with that wind as its forecast."""
+    found = [site["weather"]] if site["weather"] else []
+    for outlook in site.get("outlooks", []):
+        swing = outlook.get("swing", 0)
+        turns = {side * size for side in (-1, 1) for size in [*range(0, swing, 5), swing]}
+        found += [
+            dict(wind_from=(outlook["wind_from"] + turn) % 360, wind_speed=outlook["wind_speed"],
+                 inversion=outlook.get("inversion", False))
+            for turn in turns
+        ]
+    return [dict(site, weather=wind, outlooks=[]) for wind in found]
+
+
 # A plan maps each working machine's name to its mode.
 def heard(site, plan, home):
-    """The level rounded up to 0.1 dB, or minus infinity for silence."""
-    return math.ceil(round(10 * level(site, plan.values(), home), 9)) / 10 if plan else -math.inf
+    """The highest level in any wind, rounded up to 0.1 dB, or minus infinity for silence."""
+    if not plan:
+        return -math.inf
+    return math.ceil(round(10 * max(level(wind, plan.values(), home) for wind in winds(site)), 9)) / 10
 
 
 def judge(site, plan):
@@ -125,15 +149,44 @@ def home_rows(site, plans):
     margins.sort(key=lambda pair: pair[0])
     shown = [(margin, home) for rank, (margin, home) in enumerate(margins) if rank < 5 or margin < 0]
     yield [f"Homes closest to their limits ({len(shown)} of {len(margins)}), in dB(A)"]
-    yield ["Home", "Limit", *plans, "Margin"]
+    has_outlooks = bool(site.get("outlooks"))
+    yield ["Home", "Limit", *plans, "Margin"] + ["Worst in"] * has_outlooks
     for margin, home in shown:
         levels = [heard(site, plan, home) for plan in plans.values()]
         cells = ["silent" if db == -math.inf else f"{'over ' * (db > home['limit'])}{db:.1f}" for db in levels]
-        yield [home["name"], f"{home['limit']:.1f}", *cells, f"{margin:.1f}" if last else "-"]
+        worst, _ = max(weathers(site).items(), key=lambda pair: heard(pair[1], last, home))
+        ending = [f"{margin:.1f}", worst] if last else ["-", "-"]
+        yield [home["name"], f"{home['limit']:.1f}", *cells, *ending[:1 + has_outlooks]]
+
+
+def weather_rows(site, plans, alone_cells):
+    yield ["Least margin in each weather, in dB(A), and tonnes/h if planned for alone"]
+    yield ["Weather", *plans, "Closest home", "Alone"]
+    for (name, alone), cell in zip(weathers(site).items(), alone_cells, strict=True):
+        cells = []
+        for plan in plans.values():
+            margins = {home["name"]: round(home["limit"] - heard(alone, plan, home), 1) for home in site["homes"]}
+            closest = min(margins, key=margins.get) if plan else "-"
+            cells.append(f"{margins[closest]:.1f}" if plan else "-")
+            tonnes, faults = judge(alone, plan)
+            assert faults or tonnes <= tonnes_in(cell), f"{name} alone gives {cell}, but a plan has {tonnes}"
+        yield [name, *cells, closest, cell]
+
+
+def tonnes_in(alone_cell):
+    """Returns -1 if it has no plan."""
+    if alone_cell in ("no plan", "none found"):
+        return -1
+    return int(alone_cell.removeprefix("at least ").replace(",", ""))
 
 
 def run_and_check(site):
     """Returns the report's first line, and the recommended plan, or None if there's none."""
+    return run_with_outlooks(site)[:2]
+
+
+def run_with_outlooks(site):
+    """Also returns the cells under "Alone", which are only checked against the plans in the report."""
     Path("site.json").write_text(json.dumps(site))
     run = subprocess.run([os.environ["PROGRAM"], "site.json"], stdout=subprocess.PIPE, text=True)
     headline, *sections = run.stdout.split("\n\n")
@@ -155,8 +208,12 @@ def run_and_check(site):
         assert run.returncode == 1 and not valid_tonnes, run.stdout
 
     expected = [list(rows(site, plans)) for rows in (production_rows, machine_rows, home_rows)]
+    alone_cells = []
+    if site.get("outlooks"):
+        alone_cells = [row[-1] for row in tables[3][2:]]
+        expected.append(list(weather_rows(site, plans, alone_cells)))
     assert tables == expected, f"{run.stdout}\nexpected {expected}"
-    return headline, plans.get("Recommended")
+    return headline, plans.get("Recommended"), alone_cells
 
 
 if __name__ == "__main__":
