@@ -1,7 +1,9 @@
 #!/bin/sh
-# Runs the built program, $PROGRAM, with its bundled Python, on the example.
+# Runs the built program, $PROGRAM, with its bundled Python, on the examples.
 set -e
 here=$(dirname "$0")
 
-"$PROGRAM" "$here/../examples/westerly.json" > out
-diff "$here/westerly.out" out
+for name in westerly changeable; do
+  "$PROGRAM" "$here/../examples/$name.json" > out
+  diff "$here/$name.out" out
+done
