@@ -4,7 +4,7 @@ import parallel
 import ./all_winds
 import ./night { Night }
 import ./plan { Choice }
-import ./prospects { Prospects }
+import ./prospects { Prospects, Winds }
 import ./rulebook
 import ./search { Effort, Outcome }
 
@@ -44,11 +44,15 @@ spec fn is_fair_alone(
   old_plan: [Choice],
 ) -> Bool {
   night = nights.first() else return false
-  (if alone.choices is some(choices) { rulebook.is_valid_in_all(nights, choices) })
-    and (if alone.is_exhaustive { rulebook.is_best_in_all(nights, alone.choices) })
+  is_sound(nights, alone)
     and is_no_worse(nights, alone.choices, plan.usual_shift(night))
     and is_no_worse(nights, alone.choices, old_plan)
     and (if recommended is some(choices) { is_no_worse(nights, alone.choices, choices) })
+}
+
+spec fn is_sound(nights: [Night], best: Outcome) -> Bool {
+  (if best.choices is some(choices) { rulebook.is_valid_in_all(nights, choices) })
+    and (if best.is_exhaustive { rulebook.is_best_in_all(nights, best.choices) })
 }
 
 spec fn is_no_worse(nights: [Night], best: List<Choice>?, other: [Choice]) -> Bool {
@@ -58,29 +62,50 @@ spec fn is_no_worse(nights: [Night], best: List<Choice>?, other: [Choice]) -> Bo
   rulebook.production(night, choices) >= rulebook.production(night, other)
 }
 
+spec fn keeps_usual(nights: [Night], best: List<Choice>?) -> Bool {
+  night = nights.first() else return false
+  usual = plan.usual_shift(night)
+  if not rulebook.is_valid_in_all(nights, usual) { return true }
+  choices = best else return false
+  choices == usual or rulebook.production(night, choices) > rulebook.production(night, usual)
+}
+
+// What holds of the best plan for some winds, whether they're one weather's or every weather's.
+spec fn is_settled(nights: [Night], best: Outcome, old_plan: [Choice]) -> Bool {
+  is_sound(nights, best)
+    and keeps_usual(nights, best.choices)
+    and is_no_worse(nights, best.choices, old_plan)
+}
+
 pub fn Advice.new(prospects: Prospects, old_plan: [Choice], effort: Effort = Effort {}) -> Advice {
   claim result.prospects == prospects and result.old_plan == old_plan
 
   // A usual shift that's valid is only changed for more production.
-  spec night = prospects.forecast()
-  spec usual = plan.usual_shift(night)
-  claim if rulebook.is_valid_in_all(prospects.every_night(), usual)
-      and result.recommended is some(choices) {
-    choices == usual or rulebook.production(night, choices) > rulebook.production(night, usual)
-  }
+  claim keeps_usual(prospects.every_night(), result.recommended)
 
   nights = prospects.nights()
   weathers =
     prospects.weathers[..if prospects.has_outlooks() { prospects.weathers.size } else { 0 }]
   (together, apart) = parallel.both_complete(
     () => best_for(nights, old_plan, effort),
-    () => parallel.map(weathers, winds => best_for(winds.nights, old_plan, effort)),
+    () => best_for_each(weathers, old_plan, effort),
   )
 
   // A search that stops early may be beaten by a plan that was found for other weathers.
   var best = together
-  for own in apart { best = improved(nights, best, own.choices) }
+  for own in apart {
+    invariant is_settled(nights, best, old_plan)
+
+    best = improved(nights, best, own.choices)
+  }
+
   alone = List.filled_by(apart.size, at => improved(weathers[at].nights, apart[at], best.choices))
+  prove every at, own in apart { is_settled(weathers[at].nights, own, old_plan) }
+  prove every at, own in alone { is_settled(weathers[at].nights, own, old_plan) }
+  prove every at, own in alone {
+    is_fair_alone(weathers[at].nights, own, best.choices, old_plan)
+  }
+
   Advice {
     prospects,
     old_plan,
@@ -90,9 +115,20 @@ pub fn Advice.new(prospects: Prospects, old_plan: [Choice], effort: Effort = Eff
   }
 }
 
+fn best_for_each(weathers: [Winds], old_plan: [Choice], effort: Effort) -> List<Outcome> {
+  proved require every winds in weathers { rulebook.is_one_mine(winds.nights) }
+  claim result.size == weathers.size
+  claim every at, own in result { is_settled(weathers[at].nights, own, old_plan) }
+
+  parallel.filled_by(weathers.size, at => best_for(weathers[at].nights, old_plan, effort))
+}
+
 // On a tie, the usual shift comes first, since nothing has to change. The search's plan comes next,
 // since the old one may have trucks running for a digger that's parked.
 fn best_for(nights: [Night], old_plan: [Choice], effort: Effort) -> Outcome {
+  proved require rulebook.is_one_mine(nights)
+  claim is_settled(nights, result, old_plan)
+
   found = all_winds.best_plan(nights, effort)
   var best = better_of(nights, none, plan.usual_shift(nights[0]))
   if found.choices is some(choices) { best = better_of(nights, best, choices) }
@@ -100,6 +136,14 @@ fn best_for(nights: [Night], old_plan: [Choice], effort: Effort) -> Outcome {
 }
 
 fn improved(nights: [Night], best: Outcome, rival: List<Choice>?) -> Outcome {
+  claim every old_plan: List<Choice> {
+    if is_settled(nights, best, old_plan) { is_settled(nights, result, old_plan) }
+  }
+
+  claim if rival is some(choices) and nights.size > 0 {
+    is_no_worse(nights, result.choices, choices)
+  }
+
   choices = rival else return best
   Outcome { ..best, choices: better_of(nights, best.choices, choices) }
 }
@@ -116,7 +160,18 @@ fn better_of(nights: [Night], best: List<Choice>?, rival: [Choice]) -> List<Choi
 
 // The harms, as a neighbour or a shift boss would put them, without the rulebook's sums.
 
-// Whichever weather comes, and however quiet the others are, no machine is heard above a limit.
+// Whichever weather comes, and from whichever of its directions, the plan keeps every rule.
+pub proof fn no_wind_is_missed(advice: Advice, weather: Size, wind: Size) {
+  claim if advice.recommended is some(choices)
+      and advice.prospects.weathers.get(weather) is some(winds)
+      and winds.nights.get(wind) is some(night) {
+    rulebook.is_valid(night, choices)
+  }
+
+  advice.prospects.lists_each_night()
+}
+
+// However quiet the others are, no machine is heard above a home's limit.
 pub proof fn no_machine_is_too_loud(
   advice: Advice,
   weather: Size,
@@ -129,6 +184,20 @@ pub proof fn no_machine_is_too_loud(
       and winds.nights.get(wind) is some(night)
       and rulebook.mode_of(night, choices, machine) is some(mode)
       and home < night.homes.size {
+    mode.levels[home] <= night.homes[home].limit
+  }
+
+  no_wind_is_missed(advice, weather, wind)
+  if advice.recommended is some(choices)
+      and advice.prospects.weathers.get(weather) is some(winds)
+      and winds.nights.get(wind) is some(night) {
+    one_is_within_the_limit(night, choices, machine, home)
+  }
+}
+
+proof fn one_is_within_the_limit(night: Night, choices: [Choice], machine: Size, home: Size) {
+  require rulebook.is_valid(night, choices)
+  claim if rulebook.mode_of(night, choices, machine) is some(mode) and home < night.homes.size {
     mode.levels[home] <= night.homes[home].limit
   }
 }
@@ -144,6 +213,8 @@ pub proof fn no_digger_works_alone(advice: Advice, digger: Size) {
         and choices[truck] != :parked
     }
   }
+
+  no_wind_is_missed(advice, 0, 0)
 }
 
 // Nobody is told that no plan exists when parking everything would do.
@@ -153,6 +224,7 @@ pub proof fn silence_is_never_ruled_out(advice: Advice, all_parked: List<Choice>
     any machine in advice.prospects.forecast().machines { machine.role == :other(true) }
   }
 
+  advice.prospects.lists_each_night()
   prove every night in advice.prospects.every_night() {
     every home in 0..night.homes.size { rulebook.meets_limit(night, all_parked, home) }
   }

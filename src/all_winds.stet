@@ -1,7 +1,9 @@
 // Searches for one plan that's valid in several winds. A home's limit in each wind is a limit of
 // its own, so the search is given one Night that lists the home again for each wind.
+part proofs/all_winds
+
 import ./night { Machine, Mode, Night }
-import ./plan
+import ./plan { Choice }
 import ./rulebook
 import ./search { Effort, Outcome }
 import ./sound { Level }
@@ -9,15 +11,20 @@ import ./sound { Level }
 // One home in one wind, by their positions.
 data Hearing { wind: Size, home: Size }
 
-// Each night is the same mine in another wind.
 pub fn best_plan(nights: [Night], effort: Effort = Effort {}) -> Outcome {
-  require nights.size > 0 and every night in nights { night.is_same_mine(nights[0]) }
+  proved require rulebook.is_one_mine(nights)
   claim if result.choices is some(choices) { rulebook.is_valid_in_all(nights, choices) }
   claim if result.is_exhaustive { rulebook.is_best_in_all(nights, result.choices) }
 
-  found = search.best_plan(merged(nights, hearings_of(nights)), effort)
+  hearings = hearings_of(nights)
+  night = merged(nights, hearings)
+  found = search.best_plan(night, effort)
   if found.choices is some(choices) and not plan.is_valid_in_all(nights, choices) {
     panic("the search's plan breaks a rule")
+  }
+
+  proof if found.is_exhaustive {
+    the_best_is_best_in_all(night, nights, hearings, found.choices)
   }
 
   found
@@ -29,6 +36,8 @@ pub fn best_plan(nights: [Night], effort: Effort = Effort {}) -> Outcome {
 // left out. A single wind keeps every home, since a search that stops early could answer
 // differently.
 fn hearings_of(nights: [Night]) -> List<Hearing> {
+  claim are_within(result, nights)
+
   home_count = nights[0].homes.size
   if nights.size == 1 {
     return List.filled_by(home_count, home => Hearing { wind: 0, home })
@@ -63,6 +72,8 @@ fn Hearing.level(self, nights: [Night], machine: Size, mode: Size) -> Level {
 }
 
 fn merged(nights: [Night], hearings: [Hearing]) -> Night {
+  claim is_merged(result, nights, hearings)
+
   mine = nights[0]
   Night {
     homes: hearings.map(hearing => mine.homes[hearing.home]),
@@ -71,6 +82,8 @@ fn merged(nights: [Night], hearings: [Hearing]) -> Night {
 }
 
 fn merged_machine(nights: [Night], hearings: [Hearing], at: Size) -> Machine {
+  claim is_merged_machine(result, nights, hearings, at)
+
   machine = nights[0].machines[at]
   modes = List.filled_by(machine.modes.size, mode => Mode {
     ..machine.modes[mode],

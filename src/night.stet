@@ -32,7 +32,7 @@ pub fn Night.has_machines_of(self, other: Night) -> Bool {
     and every at, machine in @machines { machine.is_same_as(other.machines[at]) }
 }
 
-fn Machine.is_same_as(self, other: Machine) -> Bool {
+pub fn Machine.is_same_as(self, other: Machine) -> Bool {
   @name == other.name
     and @role == other.role
     and @modes.size == other.modes.size

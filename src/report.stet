@@ -215,7 +215,7 @@ fn closest_homes(nights: [Night], choices: [Choice]) -> List<Size> {
 }
 
 fn home_row(prospects: Prospects, nights: [Night], columns: [Column], home: Size) -> List<Text> {
-  proved require nights == prospects.every_night()
+  proved require nights == prospects.every_night() and rulebook.is_one_mine(nights)
   claim is_home_row(result, prospects, columns, home)
 
   last_plan = columns[columns.size - 1].choices
@@ -307,8 +307,10 @@ spec fn is_alone_cell(cell: Text, night: Night, alone: Outcome) -> Bool {
 // These four return none if every machine is parked. A level is the highest in any of the winds.
 fn level_at(nights: [Night], choices: [Choice], home: Size) -> Level? {
   // A printed level is above the limit exactly if the plan breaks that limit in some wind.
-  claim (result is some(level) and level > nights[0].homes[home].limit)
-    == not is_met_in_all(nights, choices, home)
+  claim if rulebook.is_one_mine(nights) {
+    (result is some(level) and level > nights[0].homes[home].limit)
+      == not is_met_in_all(nights, choices, home)
+  }
 
   nights.filter_map(night => sound.combined(plan.levels_at(night, choices, home))).max()
 }
@@ -332,6 +334,7 @@ fn worst_weather(prospects: Prospects, choices: [Choice], home: Size) -> Text? {
 }
 
 fn level_cell(nights: [Night], choices: [Choice], home: Size) -> Text {
+  proved require rulebook.is_one_mine(nights)
   claim result.starts_with("over ") or is_met_in_all(nights, choices, home)
 
   level = level_at(nights, choices, home) else return "silent"

@@ -51,6 +51,10 @@ pub spec fn is_valid(night: Night, plan: [Choice]) -> Bool {
 }
 
 // Each night is the same mine in another wind.
+pub spec fn is_one_mine(nights: [Night]) -> Bool {
+  nights.size > 0 and every night in nights { night.is_same_mine(nights[0]) }
+}
+
 pub spec fn is_valid_in_all(nights: [Night], plan: [Choice]) -> Bool {
   every night in nights { is_valid(night, plan) }
 }
@@ -90,5 +94,34 @@ pub spec fn is_best_in_all(nights: [Night], plan: List<Choice>?) -> Bool {
     if is_valid_in_all(nights, rival) {
       plan is some(choices) and production(nights[0], rival) <= production(nights[0], choices)
     }
+  }
+}
+
+// The wind changes nothing about a plan but whether it meets the limits.
+pub proof fn only_noise_differs(night: Night, other: Night, plan: [Choice]) {
+  require night.has_machines_of(other)
+  claim has_one_mode_each(night, plan) == has_one_mode_each(other, plan)
+  claim every machine in 0..plan.size {
+    lacks_trucks(night, plan, machine) == lacks_trucks(other, plan, machine)
+  }
+
+  claim production(night, plan) == production(other, plan)
+
+  prove every machine in 0..plan.size {
+    lacks_trucks(night, plan, machine) == lacks_trucks(other, plan, machine)
+      and output_of(night, plan, machine) == output_of(other, plan, machine)
+  } by {
+    a_machine_works_the_same(night, other, plan, machine)
+  }
+}
+
+proof fn a_machine_works_the_same(night: Night, other: Night, plan: [Choice], machine: Int) {
+  require night.has_machines_of(other)
+  claim lacks_trucks(night, plan, machine) == lacks_trucks(other, plan, machine)
+  claim output_of(night, plan, machine) == output_of(other, plan, machine)
+
+  prove every truck in 0..plan.size {
+    serves(night, plan, truck, machine) == serves(other, plan, truck, machine)
+      and hauled_by(night, plan, truck, machine) == hauled_by(other, plan, truck, machine)
   }
 }

@@ -115,6 +115,10 @@ fn describe(e: json.Error) -> Text {
 
 // The forecast, as an outlook with no swing, and then the others.
 pub fn Site.weathers(self) -> List<Outlook> {
+  claim result.size == 1 + @outlooks.size and identical(result[1..], @outlooks[..])
+  claim result[0].name == "forecast" and result[0].swing == 0
+  claim identical(result[0].wind_after(0), @weather)
+
   Weather { wind_from, wind_speed, inversion } = @weather
   [Outlook { name: "forecast", wind_from, wind_speed, inversion }] + @outlooks
 }
@@ -123,22 +127,33 @@ pub fn Site.weathers(self) -> List<Outlook> {
 pub fn Outlook.winds(self) -> List<Weather> { turns_within(@swing).map(turn => @wind_after(turn)) }
 
 pub fn Outlook.wind_after(self, turn: Turn) -> Weather {
+  claim identical(result.wind_speed, @wind_speed) and result.inversion == @inversion
+  claim if turn == 0 {
+    identical(result.wind_from, @wind_from)
+  } else {
+    [-360.0, 0.0, 360.0].any(lap => result.wind_from == @wind_from + F64(turn) + lap)
+  }
+
   Weather { wind_from: turned(@wind_from, turn), wind_speed: @wind_speed, inversion: @inversion }
 }
 
 // Both ends of the swing, and every multiple of 5 between them.
 pub fn turns_within(swing: Swing) -> List<Turn> {
-  claim every turn: Turn {
-    result.has(turn)
-      == (turn == swing or turn == -swing or (-swing < turn < swing and turn % 5 == 0))
-  }
+  claim if swing == 0 { result == [0] }
+  claim every turn: Turn { result.has(turn) == is_covered(turn, swing) }
 
   var turns = List<Turn>()
   for turn in -swing..swing + 1 {
+    invariant every each: Turn { turns.has(each) == (each < turn and is_covered(each, swing)) }
+
     if turn % 5 == 0 or turn.abs() == swing { turns.push(turn) }
   }
 
   turns
+}
+
+spec fn is_covered(turn: Int, swing: Int) -> Bool {
+  turn == swing or turn == -swing or (-swing < turn < swing and turn % 5 == 0)
 }
 
 // A direction that isn't turned stays as it was written, even if that's 360.
