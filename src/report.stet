@@ -63,7 +63,24 @@ pub fn text(advice: Advice) -> Text {
   ]
 
   if prospects.has_outlooks() { sections.push(weather_table(advice, columns)) }
-  sections.join("\n")
+  joined(sections)
+}
+
+fn joined(sections: [Text]) -> Text {
+  require sections.size > 0
+  claim result.starts_with(sections[0]) and result.ends_with(sections[sections.size - 1])
+  claim every section in sections { result.contains(section) }
+
+  var report = sections[0]
+  for at in 1..sections.size {
+    invariant report.starts_with(sections[0]) and report.ends_with(sections[at - 1])
+    invariant every section in sections[..at] { report.contains(section) }
+
+    report.add("\n")
+    report.add(sections[at])
+  }
+
+  report
 }
 
 spec fn are_plans_of(advice: Advice, columns: [Column]) -> Bool {

@@ -124,7 +124,13 @@ pub fn Site.weathers(self) -> List<Outlook> {
 }
 
 // The weather in each direction that the outlook covers.
-pub fn Outlook.winds(self) -> List<Weather> { turns_within(@swing).map(turn => @wind_after(turn)) }
+pub fn Outlook.winds(self) -> List<Weather> {
+  spec turns = turns_within(@swing)
+  claim result.size == turns.size
+  claim every at, turn in turns { identical(result[at], @wind_after(turn)) }
+
+  turns_within(@swing).map(turn => @wind_after(turn))
+}
 
 pub fn Outlook.wind_after(self, turn: Turn) -> Weather {
   claim identical(result.wind_speed, @wind_speed) and result.inversion == @inversion
