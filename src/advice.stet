@@ -167,8 +167,6 @@ pub proof fn no_wind_is_missed(advice: Advice, weather: Size, wind: Size) {
       and winds.nights.get(wind) is some(night) {
     rulebook.is_valid(night, choices)
   }
-
-  advice.prospects.lists_each_night()
 }
 
 // However quiet the others are, no machine is heard above a home's limit.
@@ -187,7 +185,6 @@ pub proof fn no_machine_is_too_loud(
     mode.levels[home] <= night.homes[home].limit
   }
 
-  no_wind_is_missed(advice, weather, wind)
   if advice.recommended is some(choices)
       and advice.prospects.weathers.get(weather) is some(winds)
       and winds.nights.get(wind) is some(night) {

@@ -67,8 +67,5 @@ pub fn Prospects.predict(mine: Site) -> Prospects {
 fn predict_winds(mine: Site, outlook: Outlook) -> Winds {
   claim if succeeds { roster.are_winds_of(result, mine, outlook) }
 
-  winds = outlook.winds()
-  nights = winds.map(wind => Night.predict(mine, wind))
-  prove every at, wind in winds { roster.is_night_at(nights[at], mine, wind) }
-  Winds { name: outlook.name, nights }
+  Winds { name: outlook.name, nights: outlook.winds().map(wind => Night.predict(mine, wind)) }
 }

@@ -73,9 +73,6 @@ fn joined(sections: [Text]) -> Text {
 
   var report = sections[0]
   for at in 1..sections.size {
-    invariant report.starts_with(sections[0]) and report.ends_with(sections[at - 1])
-    invariant every section in sections[..at] { report.contains(section) }
-
     report.add("\n")
     report.add(sections[at])
   }

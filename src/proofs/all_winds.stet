@@ -83,8 +83,6 @@ proof fn the_best_is_best_in_all(
   require rulebook.is_best(night, best)
   claim rulebook.is_best_in_all(nights, best)
 
-  prove night.has_machines_of(nights[0])
-
   if best is some(choices) { rulebook.only_noise_differs(night, nights[0], choices) }
   prove every rival: List<Choice> {
     if rulebook.is_valid_in_all(nights, rival) {
