@@ -1,7 +1,7 @@
 # Quieter Night at the Mine
 Chooses which machines to slow, move or park so that a night shift meets the noise limit at every
-home, and keeps as much production as it can. The old Python module still predicts the sound, and
-its loudest-first plan is printed beside the new one.
+home, in every weather that the night may bring, and keeps as much production as it can. The old
+Python module still predicts the sound, and its loudest-first plan is printed beside the new one.
 
 **legacy/mine_noise.py is an uncalibrated stand-in for the mine's own module.** Replace it, and
 adjust the two calls in src/old_module.py and in test/'s scripts, before you rely on a plan.
@@ -25,13 +25,42 @@ It prints this, and then each machine's mode in each plan and the homes closest 
 The search may stop before it has ruled out a better plan, and the first line then says so. That
 depends on the modes and the homes too, so no number of machines is safe. On made-up mines with four
 modes a machine and 20 homes, it stopped early on none of 20 with 27 machines, and on 4 of 20 with
-36. 160 machines and 60 homes take about a second, and 1,600 and 400 about a minute.
+36. 160 machines and 60 homes take about a second, and 1,600 and 400 about a minute. With three
+outlooks that swing 20 degrees, the 160 take about 5 seconds on four cores, or 25 if they're large
+fleets with nine modes a truck.
 
 A search that stops early still keeps every rule, but it may miss a much better plan. With a large
 fleet and limits that only just let its digger work, it can leave that digger parked.
 
 It exits with 0 if it recommends a plan, 1 if it found none, 2 for bad input or a Python module that
 can't be imported, 3 if the module fails after that, and 4 if the report can't be written.
+
+## Planning for other weathers
+A forecast isn't exact, so a site may list `outlooks`, as
+[examples/changeable.json](examples/changeable.json) does. A plan is then valid only if it meets every
+limit in the site's own `weather`, which is named "forecast", and in each outlook.
+
+An outlook covers its own direction, every 5 degrees either side of it within its `swing`, and both
+ends. So 355 with a swing of 12 covers 343, 345, 350, 355, 0, 5 and 7. **Directions in between aren't
+tried,** and a plan may be louder in one of those. All machines are heard together in one wind at a
+time.
+
+The old plan is still made from the forecast alone, but is judged in every weather. If that breaks
+it, the recommendation may produce less. The homes' table gives each plan's highest level in any
+weather, and "Worst in" names the weather in which the last plan is loudest. One more table shows
+what the safety costs ([the whole report](test/changeable.out), which recommends 1,290 tonnes/h).
+
+    Least margin in each weather, in dB(A), and tonnes/h if planned for alone
+    Weather           Usual shift  Old plan  Recommended  Closest home  Alone
+    forecast                 -8.0       0.7          3.2  Old Dairy     2,230
+    backing                  -9.0      -0.9          1.9  Old Dairy     2,050
+    inversion               -11.0      -2.3          0.2  Old Dairy     1,540
+    southerly change         -8.4      -1.6          0.6  Westbrook     2,140
+
+A margin is the least at any home, and is negative if the plan is over a limit. "Closest home" is
+where the last plan has its margin. "Alone" is the most that could be produced if only that weather,
+with its swing, had to be met, or "no plan". If that search stopped early, it says "at least 1,234"
+or "none found".
 
 ## The site file
 Start from [examples/westerly.json](examples/westerly.json). Positions are in metres, and sound is
@@ -40,6 +69,7 @@ in dB(A). A field marked ? is optional.
 | Part | Fields |
 |-|-|
 | `weather` | `wind_from` (degrees clockwise from north), `wind_speed` (m/s), `inversion`? |
+| `outlooks`? | `name`, the fields of `weather`, `swing`? (0 to 180 whole degrees either way) |
 | `homes` | `name`, `east`, `north`, `limit` |
 | `places` | `name`, `east`, `north`, `shielding`? (what a pit wall or a bund takes off) |
 | `diggers`? | `name`, `trucks_needed`, `modes`, and `trucks`, which are groups with `names` and `modes` |
@@ -53,23 +83,28 @@ given. A digger produces the lesser of what it digs and what its trucks haul.
 ## How sure is it?
 **Checked on every run.** No plan is recommended until it has passed a check. It's proved that the
 check can't be skipped, and that it accepts exactly the plans in which:
-- the predicted sound of all the machines together is within the limit at every home
+- the predicted sound of all the machines together is within the limit at every home, in each wind
 - each machine has exactly one mode, and none that must run is parked
 - each working digger has the trucks that it needs, loading where it digs.
 
 **Proved,** for a run that finishes, whatever the old module answers:
 - The mine that's planned is the one decoded from the file: the same homes, limits, machines, modes,
   tonnes, trucks needed and machines that must run.
-- src/old_module.py is asked with that site's own numbers, and its predictions and its plan are used
-  as it gives them.
-- If the old plan or the usual shift is valid, a plan is recommended that produces at least as much.
-  A valid usual shift is only changed for more production.
-- In a recommended plan, no single machine is predicted above a home's limit, and no digger works
-  with all of its trucks parked.
+- The winds are the forecast's and, for each outlook, its direction turned by each multiple of 5
+  degrees within its swing and by the swing itself, either way.
+- src/old_module.py is asked about each wind with that site's own numbers, and its predictions and its
+  plan are used as it gives them. It's asked for its plan with the forecast's predictions alone.
+- If the old plan or the usual shift is valid in every weather, a plan is recommended that produces
+  at least as much. A valid usual shift is only changed for more production.
+- In a recommended plan, no single machine is predicted above a home's limit in any of the winds,
+  and no digger works with all of its trucks parked.
 - The first line is true, for a mine of any size. It speaks of a recommended plan exactly if there
   is one. If it says that no valid plan produces more, none does. If it says "No plan meets every
   limit", there's no valid plan, and some machine must run. That the search's plan produces the
   tonnes that it counted is checked on every run.
+- "Alone" is true. A number is the production of a plan that has passed the check in that weather.
+  Without "at least", no such plan produces more, and with "no plan" there's none. It's never below
+  a plan in the report that's valid in that weather.
 - The tables' cells give each plan's real tonnes and each machine's real mode, under the right
   title. They say "all met" exactly for a valid plan, and "over" wherever a plan breaks the limit of
   a home that's listed.
@@ -80,6 +115,8 @@ check can't be skipped, and that it accepts exactly the plans in which:
 - How good the plan is when the search stops early, and that it finds one at all. All that's proved
   there is that it's no worse than a valid old plan or usual shift. test/known.py holds it to within
   3% of a known plan, on 52 mines with movable pumps or large fleets.
+- That the limits left out of the search follow from those it's given. If one didn't, the check would
+  stop the run, and nothing would be printed.
 - Turning decibels into energy. The proofs use a table of energies, rounded up, and every value in
   it is compared with exact arithmetic.
 - Decoding the JSON, and refusing a bad site.
@@ -87,6 +124,9 @@ check can't be skipped, and that it accepts exactly the plans in which:
   and back. It rounds each prediction up to 0.1 dB, and the proofs are about those rounded levels.
 - The rest of the report: its layout, "Kept", what follows "BROKEN", which homes are listed, and
   their printed limits, levels and margins. test/report.py works out every cell afresh for 100 mines.
+- "Worst in", "Closest home" and the margins in each weather. test/outlooks.py works out every cell
+  for 60 mines with outlooks, and compares the recommendation and each "Alone" with an exact search.
+  test/large_outlooks.py checks the report and the time for 160 machines.
 - That a run finishes without a panic, and how often the search stops early. test/best.py counts
   that on 80 mines of 14 to 36 machines, and checks each plan that's called the best against a
   separate exact search.
