@@ -19,7 +19,8 @@ None.
 - legacy/mine_noise.py stays as a stand-in for the mine's own module, and README.md warns of that.
 - Each digger has its own trucks, and needs a given number of them loading at the place where it
   digs. Trucks don't change diggers.
-- Production is in tonnes an hour. A digger yields the lesser of what it digs and what its trucks haul.
+- Production is in tonnes an hour. A digger yields the lesser of what it digs and what its trucks
+  haul.
 - A limit covers the mine's machines alone, and a level equal to the limit meets it.
 - Rounding goes against the mine. Each machine's energy is rounded up to a trillionth of the limit,
   for the old plan too. A printed level is rounded up to 0.1 dB, and so is a finer prediction. So

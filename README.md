@@ -27,7 +27,7 @@ depends on the modes and the homes too, so no number of machines is safe. On mad
 modes a machine and 20 homes, it stopped early on none of 20 with 27 machines, and on 4 of 20 with
 36. 160 machines and 60 homes take about a second, and 1,600 and 400 about a minute. With three
 outlooks that swing 20 degrees, the 160 take about 5 seconds on four cores, or 25 if they're large
-fleets with nine modes a truck.
+fleets with nine modes a truck, and 45 if the homes are also among the machines.
 
 A search that stops early still keeps every rule, but it may miss a much better plan. With a large
 fleet and limits that only just let its digger work, it can leave that digger parked.
@@ -115,8 +115,8 @@ check can't be skipped, and that it accepts exactly the plans in which:
 - How good the plan is when the search stops early, and that it finds one at all. All that's proved
   there is that it's no worse than a valid old plan or usual shift. test/known.py holds it to within
   3% of a known plan, on 52 mines with movable pumps or large fleets.
-- That the limits left out of the search follow from those it's given. If one didn't, the check would
-  stop the run, and nothing would be printed.
+- That the limits left out of the search follow from those it's given. If the search's plan broke
+  one, the check would stop the run, and nothing would be printed.
 - Turning decibels into energy. The proofs use a table of energies, rounded up, and every value in
   it is compared with exact arithmetic.
 - Decoding the JSON, and refusing a bad site.
