@@ -1,7 +1,10 @@
 # Notes
 
 ## Open questions about the spec
-None.
+- What should happen when a machine that must run is down? The ticket lets `--down` name any machine
+  and parks it, but rule 2 says that such a machine is never parked, and the ticket doesn't lift
+  that. So it's refused as bad input, with a message that names the machine. If the mine can work
+  without it, the liaison has to take its `must_run` out of the file for that night.
 
 ## Rules that must always hold
 1. A recommended plan meets the limit at every home, in the forecast and in every direction that each
@@ -10,10 +13,12 @@ None.
 3. No digger works without its required trucks.
 4. Production is never below that of an old plan that's valid in every weather.
 5. The predictions are the old module's for each wind, rounded up to 0.1 dB, and every plan is judged
-   by them. The old plan is made from the forecast's alone.
-6. Neither the first line nor "Alone" rules out a better plan when one exists. A search may stop
-   early, so long as the report says so.
+   by them. The old plan is made from the forecast's alone, for the machines that are left.
+6. Neither the first line nor "Alone" rules out a better plan for the machines that are left, when
+   one exists. A search may stop early, so long as the report says so.
 7. "Alone" is never below a plan in the report that's valid in that weather.
+8. A machine that's down works in no plan that the report shows or counts, and nor do the trucks of
+   a digger that's down.
 
 ## Other rules
 - legacy/mine_noise.py stays as a stand-in for the mine's own module, and README.md warns of that.
@@ -42,7 +47,10 @@ None.
 - The first line speaks for the search over every weather. If that stops early, it says "may exist",
   even where a weather's "Alone" shows that nothing better does.
 - The search is bounded by counts and not by time, so the same file always gives the same report.
-- "Kept" is a share of the usual shift's production, rounded down.
+- "Kept" is a share of tonight's usual shift's production, rounded down.
+- A digger isn't parked just because its trucks are down. If that leaves it short, tonight's usual
+  shift is broken, and the digger is heard but produces nothing. "Kept" may then be over 100%, or "-".
+- The whole site file is checked, so a mistake in a machine that's down is still refused.
 - The report lists the five homes with the least margin, and any others that are over their limits.
   Margins are for the recommended plan, or for the old plan if there's none.
 - "Worst in" and "Closest home" go by printed levels, and a tie goes to the earlier weather or home.
