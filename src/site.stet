@@ -176,7 +176,7 @@ pub fn Site.place_named(self, name: Str) -> read Place? {
   @places.first_where(place => place.name == name)
 }
 
-fn Site.machine_names(self) -> List<Name> {
+pub fn Site.machine_names(self) -> List<Name> {
   var names = @others.map(other => other.name)
   for digger in @diggers {
     names.push(digger.name)
