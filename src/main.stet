@@ -11,6 +11,7 @@ import ./prospects { Prospects }
 import ./report
 import ./roster
 import ./site
+import ./workshop { Listed }
 
 // Plans a night shift that meets the noise limit at every home, in the forecast and each outlook.
 // An outlook's swing is tried every 5 degrees and at both ends, and not in between.
@@ -20,14 +21,16 @@ data Options {
 
 Options is cli.Cli { site as "SITE" }
 
+data Tonight { advice: Advice, roll: List<Listed> }
+
 fn main() -> u8 {
   // All that's printed, apart from the help, is one report on the file that the user named.
   claim never uses Stdout except [cli.read, cli.report, io.write_stdout]
   claim io.write_stdout.calls.size <= 1
   claim before io.write_stdout(printed) {
     any cli.read<Options> returned options {
-      any plan_night(path) returned advice {
-        path == options.site.path() and printed == report.text(advice).bytes
+      any plan_night(path) returned tonight {
+        path == options.site.path() and printed == report.text(tonight.advice, tonight.roll).bytes
       }
     }
   }
@@ -36,11 +39,11 @@ fn main() -> u8 {
   claim if succeeds {
     (result == 0)
       == (io.write_stdout returned _
-        and any plan_night returned advice { advice.recommended is not none })
+        and any plan_night returned tonight { tonight.advice.recommended is not none })
   }
 
   options = cli.read<Options>("quieter-night") catch e { return cli.report(e) }
-  advice = plan_night(options.site.path()) catch failure {
+  tonight = plan_night(options.site.path()) catch failure {
     return match failure {
       io.Error(e) => complain(2, "{e}")
       site.Mistake(e) => complain(2, e.message)
@@ -48,30 +51,32 @@ fn main() -> u8 {
     }
   }
 
-  io.write_stdout(report.text(advice)) catch e {
+  io.write_stdout(report.text(tonight.advice, tonight.roll)) catch e {
     return complain(4, "the report is incomplete: {e}")
   }
 
-  if advice.recommended is none { 1 } else { 0 }
+  if tonight.advice.recommended is none { 1 } else { 0 }
 }
 
-fn plan_night(path: Path) -> Advice {
+fn plan_night(path: Path) -> Tonight {
   // The advice is about the site in this file, and its old plan is the old module's for the
   // forecast.
   claim if succeeds {
     any io.read(from) returned source {
       from == path and any site.read(read_from) returned mine {
-        read_from == source and roster.are_prospects_at(result.prospects, mine)
+        read_from == source and roster.are_prospects_at(result.advice.prospects, mine)
       }
     }
   }
 
   claim if succeeds {
-    old_plan.is_from_old_module(result.prospects.forecast(), result.old_plan)
+    old_plan.is_from_old_module(result.advice.prospects.forecast(), result.advice.old_plan)
   }
 
-  prospects = Prospects.predict(site.read(io.read(path)))
-  Advice.new(prospects, old_plan.loudest_first(prospects.forecast()))
+  mine = site.read(io.read(path))
+  prospects = Prospects.predict(mine)
+  advice = Advice.new(prospects, old_plan.loudest_first(prospects.forecast()))
+  Tonight { advice, roll: workshop.roll_of(mine, []) }
 }
 
 fn complain(exit_code: u8, message: Str) -> u8 {

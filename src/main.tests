@@ -101,9 +101,10 @@ test "a damaged site is refused or planned, and never panics" {
     for byte in "09-x".bytes {
       var source = copy small_site.bytes
       source[at] = byte
-      prospects = Prospects.predict(site.read(source) catch _ { continue })
+      mine = site.read(source) catch _ { continue }
+      prospects = Prospects.predict(mine)
       advice = Advice.new(prospects, old_plan.loudest_first(prospects.forecast()))
-      expect report.text(advice).contains("Usual shift")
+      expect report.text(advice, workshop.roll_of(mine, [])).contains("Usual shift")
     }
   }
 }

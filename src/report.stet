@@ -7,13 +7,15 @@ import ./prospects { Prospects, Winds }
 import ./rulebook
 import ./search { Outcome }
 import ./sound { Decibels, Level }
+import ./workshop { Listed }
 
 const homes_shown = 5
 
 data Column { title: Text, choices: List<Choice> }
 data Closest { name: Text, margin: Decibels }
 
-pub fn text(advice: Advice) -> Text {
+// The advice is about the machines that the roll has as left.
+pub fn text(advice: Advice, roll: [Listed]) -> Text {
   // The first line says whether there's a plan, and whether anything better was ruled out.
   claim result.starts_with(match (advice.recommended, advice.is_exhaustive) {
     (some(_), true) => "The recommended plan meets every limit, and no valid plan produces more.\n"
@@ -27,8 +29,9 @@ pub fn text(advice: Advice) -> Text {
     prospects == advice.prospects and are_plans_of(advice, columns) and result.contains(printed)
   }
 
-  claim any machine_table(night, columns) returned printed {
+  claim any machine_table(night, machines, columns) returned printed {
     night == advice.prospects.forecast()
+      and machines == roll
       and are_plans_of(advice, columns)
       and result.contains(printed)
   }
@@ -56,9 +59,9 @@ pub fn text(advice: Advice) -> Text {
   if advice.recommended is some(choices) { columns.push(Column { title: "Recommended", choices }) }
 
   var sections: List<Text> = [
-    "{headline(advice.recommended is not none, advice.is_exhaustive)}\n",
+    "{headline(advice.recommended is not none, advice.is_exhaustive)}\n" + down_line(roll),
     production_table(prospects, columns),
-    machine_table(night, columns),
+    machine_table(night, roll, columns),
     home_table(prospects, columns),
   ]
 
@@ -98,6 +101,13 @@ table headline(has_plan: Bool, is_exhaustive: Bool) -> Str {
   true  | false => "The recommended plan meets every limit. A more productive one may exist."
   false | true  => "No plan meets every limit. The machines that must run are too loud."
   false | false => "No plan that meets every limit was found, though one may exist."
+}
+
+// It's laid out as a table's one cell, so that a name reads just as it does in the machines' table.
+fn down_line(roll: [Listed]) -> Text {
+  names = roll.filter(machine => machine.status == :down).map(machine => machine.name)
+  if names.is_empty() { return "" }
+  unicode.format_table([["Down tonight: {names.join(", ")}"]], [])
 }
 
 fn production_table(prospects: Prospects, columns: [Column]) -> Text {
@@ -152,26 +162,55 @@ fn verdict(nights: [Night], choices: [Choice]) -> Text {
   "BROKEN: {faults.join("; ")}"
 }
 
-fn machine_table(night: Night, columns: [Column]) -> Text {
+fn machine_table(night: Night, roll: [Listed], columns: [Column]) -> Text {
   // Every machine has a row, which names the mode that each plan really gives it.
   claim any unicode.format_table(rows, _) returned printed {
     printed == result
-      and rows.size == 1 + night.machines.size
+      and rows.size == 1 + roll.size
       and rows[0] == ["Machine"] + columns.map(column => column.title)
-      and every at in 0..night.machines.size { is_machine_row(rows[1 + at], night, columns, at) }
+      and has_machines(rows[1..], night, roll, columns)
   }
 
   var rows: List<List<Text>> = [["Machine"]]
   rows[0].append(columns.map(column => column.title))
-  rows.append(List.filled_by(night.machines.size, at => machine_row(night, columns, at)))
+  var position = 0
+  for machine in roll {
+    if machine.status == :left {
+      rows.push(machine_row(night, columns, position))
+      position += 1
+    } else {
+      rows.push([name_cell(machine.name, machine.is_truck)] + columns.map(_ => "parked"))
+    }
+  }
+
   unicode.format_table(rows, [])
+}
+
+spec fn has_machines(rows: [List<Text>], night: Night, roll: [Listed], columns: [Column]) -> Bool {
+  rows.size == roll.size and every at, machine in roll {
+    if machine.status == :left {
+      is_machine_row(rows[at], night, columns, roll[..at].count(each => each.status == :left))
+    } else {
+      is_parked_row(rows[at], machine.name, columns)
+    }
+  }
+}
+
+spec fn is_parked_row(row: [Text], name: Text, columns: [Column]) -> Bool {
+  row.size == 1 + columns.size
+    and (row[0] == name or row[0] == "  {name}")
+    and every at in 0..columns.size { row[1 + at] == "parked" }
+}
+
+fn name_cell(name: Str, is_truck: Bool) -> Text {
+  if is_truck { "  {name}" } else { name }
 }
 
 fn machine_row(night: Night, columns: [Column], at: Size) -> List<Text> {
   claim is_machine_row(result, night, columns, at)
 
   machine = night.machines[at]
-  var row: List<Text> = [if machine.role is :truck(_) { "  {machine.name}" } else { machine.name }]
+  var row: List<Text> = [name_cell(machine.name, machine.role is :truck(_))]
   row.append(columns.map(column => plan.mode_of(night, column.choices, at)?.name else "parked"))
   row
 }

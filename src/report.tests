@@ -1,9 +1,18 @@
 import ./model
 import ./night { Home, Machine, Mode }
 import ./old_plan
-import ./samples { only, small_site_under }
+import ./samples { only, small_site, small_site_under, small_site_with }
 import ./search { Effort }
 import ./site
+
+// The report for a night with nothing down.
+fn text_of(advice: Advice) -> Text {
+  roll = advice.prospects.forecast().machines.map(machine => {
+    Listed { name: machine.name, is_truck: machine.role is :truck(_), status: :left }
+  })
+
+  text(advice, roll)
+}
 
 // One machine, which each of the homes A to G hears at 30 dB.
 fn report_for(limits: [Level], must_run: Bool) -> Text {
@@ -14,7 +23,7 @@ fn report_for(limits: [Level], must_run: Bool) -> Text {
     machines: [Machine { name: "Pump", role: :other(must_run), modes: [mode] }],
   }
 
-  text(Advice.new(only(night), old_plan.loudest_first(night)))
+  text_of(Advice.new(only(night), old_plan.loudest_first(night)))
 }
 
 fn homes_in(report: Str) -> Text {
@@ -43,7 +52,7 @@ test "a search that was cut short isn't reported as the best" {
   for seed in 0..200 {
     night = model.random_night(u64(seed))
     advice = Advice.new(only(night), old_plan.loudest_first(night), Effort { partial_plans: 1 })
-    expect text(advice).contains("may exist") == not advice.is_exhaustive
+    expect text_of(advice).contains("may exist") == not advice.is_exhaustive
     if not advice.is_exhaustive { cut_short += 1 }
   }
 
@@ -66,8 +75,8 @@ fn night_with_pumps(count: Int) -> Night {
 test "a search that found no plan says so, and whether it was cut short" {
   night = night_with_pumps(3)
   old_choices = old_plan.loudest_first(night)
-  cut_short = text(Advice.new(only(night), old_choices, Effort { partial_plans: 1 }))
-  finished = text(Advice.new(only(night), old_choices))
+  cut_short = text_of(Advice.new(only(night), old_choices, Effort { partial_plans: 1 }))
+  finished = text_of(Advice.new(only(night), old_choices))
   expect cut_short.lines()[0] == "No plan that meets every limit was found, though one may exist."
   expect finished.lines()[0]
     == "No plan meets every limit. The machines that must run are too loud."
@@ -75,13 +84,13 @@ test "a search that found no plan says so, and whether it was cut short" {
 }
 
 test "an old plan that parks a machine that must run is shown as broken" {
-  report = text(Advice.new(only(night_with_pumps(1)), [:parked]))
+  report = text_of(Advice.new(only(night_with_pumps(1)), [:parked]))
   expect report.contains("Old plan            0     -  BROKEN: P0 must run\n")
 }
 
 fn report_under(outlooks: Str) -> Text {
   prospects = Prospects.predict(site.read(small_site_under(outlooks)))
-  text(Advice.new(prospects, old_plan.loudest_first(prospects.forecast())))
+  text_of(Advice.new(prospects, old_plan.loudest_first(prospects.forecast())))
 }
 
 test "a home is counted once, at its highest level, and a tie goes to the earlier weather" {
@@ -109,15 +118,50 @@ test "a weather's own search says when it was cut short" {
   ]
   prospects = Prospects { weathers }
   old_choices = old_plan.loudest_first(roomy)
-  cut_short = text(Advice.new(prospects, old_choices, Effort { partial_plans: 1 }))
+  cut_short = text_of(Advice.new(prospects, old_choices, Effort { partial_plans: 1 }))
   expect cut_short.ends_with("""
     forecast         -0.8      -0.8  East          at least 1,500
     frost            -2.8      -2.8  East              none found
 
     """)
-  expect text(Advice.new(prospects, old_choices)).ends_with("""
+  expect text_of(Advice.new(prospects, old_choices)).ends_with("""
     forecast         -0.8      -0.8  East            1,500
     frost            -2.8      -2.8  East          no plan
 
     """)
+}
+
+fn report_without(source: Str, down: [Text]) -> Text {
+  mine = site.read(source)
+  prospects = Prospects.predict(workshop.what_is_left(mine, down))
+  text(
+    Advice.new(prospects, old_plan.loudest_first(prospects.forecast())),
+    workshop.roll_of(mine, down),
+  )
+}
+
+test "a digger that's down is named on the second line, and its trucks keep their rows too" {
+  report = report_without(small_site, ["ex1"])
+  expect report.lines()[1..3] == ["Down tonight: EX1", ""]
+  expect report.contains("""
+    EX1      parked       parked    parked
+      T1     parked       parked    parked
+      T2     parked       parked    parked
+    Pump     on           on        on
+    """)
+}
+
+test "a truck that's down can leave its digger short in the usual shift, but not in the plan" {
+  report = report_without(small_site_with(`"limit": 40`, `"limit": 45`), ["T1"])
+  expect report.contains("Usual shift         0     -  BROKEN: EX1 lacks trucks\n")
+  expect report.contains("""
+    EX1      full         full      parked
+      T1     parked       parked    parked
+      T2     fast         fast      parked
+    """)
+}
+
+test "a name can't break the second line, and reads as it does in the table" {
+  report = report_without(small_site_with(`"T1"`, `"T\n1"`), ["t\n1"])
+  expect report.lines()[1] == "Down tonight: T\u{fffd}1" and report.contains("\n  T\u{fffd}1  ")
 }

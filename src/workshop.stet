@@ -3,6 +3,12 @@
 import unicode
 import ./site { Digger, Mistake, Names, Site, Trucks }
 
+// A truck is `idle` if it isn't down itself, but its digger is.
+pub type Status = left | down | idle
+
+// A machine on the roll, which has every machine in the file, for the report.
+pub data Listed { name: Text, is_truck: Bool, status: Status }
+
 // Returns the site without those machines, and without the trucks of a digger that's down.
 pub fn what_is_left(mine: Site, down: [Text]) -> Site {
   check_names(mine, down)
@@ -32,6 +38,23 @@ fn trucks_left(groups: [Trucks], down: [Text]) -> List<Trucks> {
     names = try Names.of(trucks.names.filter(name => not is_named(name, down)))
     Trucks { names, modes: trucks.modes }
   })
+}
+
+// Each digger is followed by its trucks, and the others come last, as in a Night.
+pub fn roll_of(mine: Site, down: [Text]) -> List<Listed> {
+  mine.diggers.flat_map(digger => crew_roll(digger, down))
+    + mine.others.map(other => listed(other.name, down, is_truck: false, otherwise: :left))
+}
+
+fn crew_roll(digger: Digger, down: [Text]) -> List<Listed> {
+  leader = listed(digger.name, down, is_truck: false, otherwise: :left)
+  otherwise: Status = if leader.status == :down { :idle } else { :left }
+  trucks = digger.trucks.flat_map(group => group.names)
+  [leader] + trucks.map(name => listed(name, down, is_truck: true, otherwise))
+}
+
+fn listed(name: Str, down: [Text], is_truck: Bool, otherwise: Status) -> Listed {
+  Listed { name, is_truck, status: if is_named(name, down) { :down } else { otherwise } }
 }
 
 fn is_named(name: Str, names: [Text]) -> Bool {

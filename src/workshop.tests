@@ -41,3 +41,12 @@ test "a machine that must run can't be down" {
     message: "Pump has must_run, so no shift can be planned with it down",
   }
 }
+
+test "the roll has every machine, and tells a truck that's idle from one that's down" {
+  expect roll_of(small_mine(), ["t2", "ex1"]) == [
+    Listed { name: "EX1", is_truck: false, status: :down },
+    Listed { name: "T1", is_truck: true, status: :idle },
+    Listed { name: "T2", is_truck: true, status: :down },
+    Listed { name: "Pump", is_truck: false, status: :left },
+  ]
+}
