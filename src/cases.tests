@@ -154,3 +154,81 @@ pub const lone_dozer = """
     ]
   }
   """
+
+pub const two_diggers = """
+  \{
+    "weather": \{"wind_from": 270, "wind_speed": 2},
+    "homes": [
+      \{"name": "Hillview", "east": 1800, "north": 400, "limit": 41},
+      \{"name": "Creek Cottage", "east": 600, "north": -1500, "limit": 40}
+    ],
+    "places": [
+      \{"name": "bench", "east": 200, "north": 300},
+      \{"name": "cut", "east": -300, "north": -100, "shielding": 3},
+      \{"name": "dump", "east": 500, "north": 0},
+      \{"name": "sump", "east": 0, "north": 0, "shielding": 10}
+    ],
+    "diggers": [
+      \{
+        "name": "EX1",
+        "trucks_needed": 1,
+        "modes": [
+          \{"name": "full", "place": "bench", "sound_power": 112, "tonnes_per_hour": 1000},
+          \{"name": "slow", "place": "bench", "sound_power": 109, "tonnes_per_hour": 700}
+        ],
+        "trucks": [
+          \{
+            "names": ["T1"],
+            "modes": [
+              \{"name": "full", "place": "bench", "sound_power": 112, "tonnes_per_hour": 500},
+              \{"name": "slow", "place": "bench", "sound_power": 108, "tonnes_per_hour": 360}
+            ]
+          },
+          \{
+            "names": ["T2"],
+            "modes": [
+              \{"name": "full", "place": "bench", "sound_power": 111, "tonnes_per_hour": 420},
+              \{"name": "slow", "place": "bench", "sound_power": 107.5, "tonnes_per_hour": 310}
+            ]
+          }
+        ]
+      },
+      \{
+        "name": "Loader",
+        "trucks_needed": 1,
+        "modes": [
+          \{"name": "full", "place": "cut", "sound_power": 110, "tonnes_per_hour": 400},
+          \{"name": "slow", "place": "cut", "sound_power": 107, "tonnes_per_hour": 290}
+        ],
+        "trucks": [
+          \{
+            "names": ["T3"],
+            "modes": [
+              \{"name": "full", "place": "cut", "sound_power": 111, "tonnes_per_hour": 380},
+              \{"name": "slow", "place": "cut", "sound_power": 107, "tonnes_per_hour": 270}
+            ]
+          }
+        ]
+      }
+    ],
+    "others": [
+      \{
+        "name": "Dozer",
+        "modes": [
+          \{"name": "full", "place": "dump", "sound_power": 114, "tonnes_per_hour": 240},
+          \{"name": "first gear", "place": "dump", "sound_power": 108, "tonnes_per_hour": 150}
+        ]
+      }
+    ]
+  }
+  """
+
+// The same mine with a pump that must run, and these limits at its two homes.
+pub fn two_diggers_and_pump(hillview: Int = 41, creek_cottage: Int = 40) -> Text {
+  mode = `{"name": "on", "place": "sump", "sound_power": 102, "tonnes_per_hour": 0}`
+  pump = `{"name": "Pump", "must_run": true, "modes": [` + mode + `]}`
+  two_diggers
+    .replace(`400, "limit": 41`, "400, \"limit\": {hillview}")
+    .replace(`-1500, "limit": 40`, "-1500, \"limit\": {creek_cottage}")
+    .replace("\n  ]\n}", ", {pump}]}")
+}

@@ -1,4 +1,4 @@
-// quieter-night SITE
+// quieter-night [--down NAME]... SITE
 //
 // Reads a mine's machines and neighbours from a JSON file, and prints plans for the night shift.
 import cli
@@ -15,11 +15,13 @@ import ./workshop { Listed }
 
 // Plans a night shift that meets the noise limit at every home, in the forecast and each outlook.
 // An outlook's swing is tried every 5 degrees and at both ends, and not in between.
+// A machine that's down is parked in every plan. One that has must_run can't be down.
 data Options {
-  site: cli.File,  // a JSON file of the weather, outlooks, homes, places and machines
+  site: cli.File,    // a JSON file of the weather, outlooks, homes, places and machines
+  down: List<Text>,  // a machine that can't work tonight; a digger's trucks are parked with it
 }
 
-Options is cli.Cli { site as "SITE" }
+Options is cli.Cli { site as "SITE", down as "--down NAME" }
 
 data Tonight { advice: Advice, roll: List<Listed> }
 
@@ -29,8 +31,10 @@ fn main() -> u8 {
   claim io.write_stdout.calls.size <= 1
   claim before io.write_stdout(printed) {
     any cli.read<Options> returned options {
-      any plan_night(path) returned tonight {
-        path == options.site.path() and printed == report.text(tonight.advice, tonight.roll).bytes
+      any plan_night(path, down) returned tonight {
+        path == options.site.path()
+          and down == options.down
+          and printed == report.text(tonight.advice, tonight.roll).bytes
       }
     }
   }
@@ -43,7 +47,7 @@ fn main() -> u8 {
   }
 
   options = cli.read<Options>("quieter-night") catch e { return cli.report(e) }
-  tonight = plan_night(options.site.path()) catch failure {
+  tonight = plan_night(options.site.path(), options.down) catch failure {
     return match failure {
       io.Error(e) => complain(2, "{e}")
       site.Mistake(e) => complain(2, e.message)
@@ -58,13 +62,17 @@ fn main() -> u8 {
   if tonight.advice.recommended is none { 1 } else { 0 }
 }
 
-fn plan_night(path: Path) -> Tonight {
-  // The advice is about the site in this file, and its old plan is the old module's for the
-  // forecast.
+fn plan_night(path: Path, down: [Text]) -> Tonight {
+  // The advice is about the site in this file, less the machines that are down, and its old plan is
+  // the old module's for the forecast.
   claim if succeeds {
     any io.read(from) returned source {
       from == path and any site.read(read_from) returned mine {
-        read_from == source and roster.are_prospects_at(result.advice.prospects, mine)
+        read_from == source and any workshop.what_is_left(whole, names) returned left {
+          identical(whole, mine)
+            and names == down
+            and roster.are_prospects_at(result.advice.prospects, left)
+        }
       }
     }
   }
@@ -74,9 +82,9 @@ fn plan_night(path: Path) -> Tonight {
   }
 
   mine = site.read(io.read(path))
-  prospects = Prospects.predict(mine)
+  prospects = Prospects.predict(workshop.what_is_left(mine, down))
   advice = Advice.new(prospects, old_plan.loudest_first(prospects.forecast()))
-  Tonight { advice, roll: workshop.roll_of(mine, []) }
+  Tonight { advice, roll: workshop.roll_of(mine, down) }
 }
 
 fn complain(exit_code: u8, message: Str) -> u8 {

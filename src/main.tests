@@ -5,9 +5,9 @@ import ./cases
 import ./old_module { OldModule }
 import ./samples { small_site, small_site_with, with_outlooks }
 
-fn expect_result(source: Str, expected: CommandResult) {
+fn expect_result(source: Str, expected: CommandResult, args: Str = "site.json") {
   scenarios.run(main, autostart: false, files: [("site.json", source)], () => {
-    expect run_command("site.json") == expected
+    expect run_command(args) == expected
   })
 }
 
@@ -298,4 +298,248 @@ test "a swing can't be more than 180 degrees" with scenarios {
   outlook = `{"name": "change", "wind_from": 270, "wind_speed": 3, "swing": 181}`
   stderr = "quieter-night: \"outlooks[0].swing\": must be 0 to 180\n"
   expect_result(with_outlooks(cases.lone_dozer, [outlook]), CommandResult { exit_code: 2, stderr })
+}
+
+test "a truck that's down is parked in every plan" with scenarios {
+  stdout = """
+    The recommended plan meets every limit, and no valid plan produces more.
+    Down tonight: T1
+
+    Plan         Tonnes/h  Kept  Rules
+    Usual shift     1,040  100%  BROKEN: over the limit at 2 homes
+    Old plan          380   36%  all met
+    Recommended       840   80%  all met
+
+    Machine  Usual shift  Old plan  Recommended
+    EX1      full         parked    slow
+      T1     parked       parked    parked
+      T2     full         full      slow
+    Loader   full         full      full
+      T3     full         full      full
+    Dozer    full         parked    first gear
+    Pump     on           on        on
+
+    Homes closest to their limits (2 of 2), in dB(A)
+    Home           Limit  Usual shift  Old plan  Recommended  Margin
+    Hillview        41.0    over 44.8      38.4         40.6     0.4
+    Creek Cottage   40.0    over 41.4      37.0         38.3     1.7
+
+    """
+  source = cases.two_diggers_and_pump()
+  expect_result(source, CommandResult { stdout }, "site.json --down T1")
+}
+
+test "a digger that's down parks its trucks, which aren't listed" with scenarios {
+  stdout = """
+    The recommended plan meets every limit, and no valid plan produces more.
+    Down tonight: EX1
+
+    Plan         Tonnes/h  Kept  Rules
+    Usual shift       620  100%  BROKEN: over the limit at 1 home
+    Old plan          380   61%  all met
+    Recommended       530   85%  all met
+
+    Machine  Usual shift  Old plan  Recommended
+    EX1      parked       parked    parked
+      T1     parked       parked    parked
+      T2     parked       parked    parked
+    Loader   full         full      full
+      T3     full         full      full
+    Dozer    full         parked    first gear
+    Pump     on           on        on
+
+    Homes closest to their limits (2 of 2), in dB(A)
+    Home           Limit  Usual shift  Old plan  Recommended  Margin
+    Hillview        41.0    over 42.6      32.5         37.7     3.3
+    Creek Cottage   40.0         39.8      34.8         36.7     3.3
+
+    """
+  source = cases.two_diggers_and_pump()
+  expect_result(source, CommandResult { stdout }, "site.json --down EX1")
+}
+
+test "machines that are down are listed once each, as the file spells and orders them"
+    with scenarios {
+  stdout = """
+    The recommended plan meets every limit, and no valid plan produces more.
+    Down tonight: T2, Dozer
+
+    Plan         Tonnes/h  Kept  Rules
+    Usual shift       880  100%  BROKEN: over the limit at 2 homes
+    Old plan          380   43%  all met
+    Recommended       740   84%  all met
+
+    Machine  Usual shift  Old plan  Recommended
+    EX1      full         parked    slow
+      T1     full         parked    slow
+      T2     parked       parked    parked
+    Loader   full         full      full
+      T3     full         full      full
+    Dozer    parked       parked    parked
+    Pump     on           on        on
+
+    Homes closest to their limits (2 of 2), in dB(A)
+    Home           Limit  Usual shift  Old plan  Recommended  Margin
+    Hillview        39.0    over 41.7      32.5         38.8     0.2
+    Creek Cottage   38.0    over 39.0      34.8         37.2     0.8
+
+    """
+  source = cases.two_diggers_and_pump(hillview: 39, creek_cottage: 38)
+  expect_result(
+    source,
+    CommandResult { stdout },
+    "--down dozer site.json --down ' t2' --down Dozer",
+  )
+}
+
+test "tonight's usual shift is kept if it's valid and nothing produces more" with scenarios {
+  stdout = """
+    The recommended plan meets every limit, and no valid plan produces more.
+    Down tonight: Dozer
+
+    Plan         Tonnes/h  Kept  Rules
+    Usual shift     1,300  100%  all met
+    Old plan        1,300  100%  all met
+    Recommended     1,300  100%  all met
+
+    Machine  Usual shift  Old plan  Recommended
+    EX1      full         full      full
+      T1     full         full      full
+      T2     full         full      full
+    Loader   full         full      full
+      T3     full         full      full
+    Dozer    parked       parked    parked
+    Pump     on           on        on
+
+    Homes closest to their limits (2 of 2), in dB(A)
+    Home           Limit  Usual shift  Old plan  Recommended  Margin
+    Hillview        44.0         43.0      43.0         43.0     1.0
+    Creek Cottage   42.0         39.9      39.9         39.9     2.1
+
+    """
+  source = cases.two_diggers_and_pump(hillview: 44, creek_cottage: 42)
+  expect_result(source, CommandResult { stdout }, "site.json --down Dozer")
+}
+
+test "machines are down in every weather, and for each weather alone" with scenarios {
+  stdout = """
+    The recommended plan meets every limit, and no valid plan produces more.
+    Down tonight: Loader, T3
+
+    Plan         Tonnes/h  Kept  Rules
+    Usual shift     1,160  100%  BROKEN: over the limit at 2 homes
+    Old plan            0    0%  BROKEN: over the limit at 2 homes
+    Recommended       360   31%  all met
+
+    Machine  Usual shift  Old plan  Recommended
+    EX1      full         parked    slow
+      T1     full         full      slow
+      T2     full         full      parked
+    Loader   parked       parked    parked
+      T3     parked       parked    parked
+    Dozer    full         parked    parked
+    Pump     on           on        on
+
+    Homes closest to their limits (2 of 2), in dB(A)
+    Home           Limit  Usual shift   Old plan  Recommended  Margin  Worst in
+    Hillview        41.0    over 48.4  over 43.7         40.7     0.3  inversion
+    Creek Cottage   40.0    over 45.3  over 40.2         37.3     2.7  northerly
+
+    Least margin in each weather, in dB(A), and tonnes/h if planned for alone
+    Weather    Usual shift  Old plan  Recommended  Closest home   Alone
+    forecast          -4.4       0.3          3.3  Hillview         820
+    northerly         -5.3      -0.2          2.7  Creek Cottage    700
+    inversion         -7.4      -2.7          0.3  Hillview         360
+
+    """
+  source = with_outlooks(cases.two_diggers_and_pump(), [
+    `{"name": "northerly", "wind_from": 350, "wind_speed": 3, "swing": 15}`,
+    `{"name": "inversion", "wind_from": 270, "wind_speed": 2, "inversion": true}`,
+  ])
+  expect_result(source, CommandResult { stdout }, "site.json --down Loader --down T3")
+}
+
+test "every machine can be down" with scenarios {
+  stdout = """
+    The recommended plan meets every limit, and no valid plan produces more.
+    Down tonight: EX1, Loader, Dozer
+
+    Plan         Tonnes/h  Kept  Rules
+    Usual shift         0     -  all met
+    Old plan            0     -  all met
+    Recommended         0     -  all met
+
+    Machine  Usual shift  Old plan  Recommended
+    EX1      parked       parked    parked
+      T1     parked       parked    parked
+      T2     parked       parked    parked
+    Loader   parked       parked    parked
+      T3     parked       parked    parked
+    Dozer    parked       parked    parked
+
+    Homes closest to their limits (2 of 2), in dB(A)
+    Home           Limit  Usual shift  Old plan  Recommended  Margin
+    Hillview        41.0       silent    silent       silent       -
+    Creek Cottage   40.0       silent    silent       silent       -
+
+    """
+  source = cases.two_diggers
+  expect_result(source, CommandResult { stdout }, "site.json --down Loader --down Dozer --down EX1")
+}
+
+test "the machines that are down are listed even if there's no plan" with scenarios {
+  stdout = """
+    No plan meets every limit. The machines that must run are too loud.
+    Down tonight: Dozer
+
+    Plan         Tonnes/h  Kept  Rules
+    Usual shift     1,300  100%  BROKEN: over the limit at 1 home
+    Old plan            0    0%  BROKEN: over the limit at 1 home
+
+    Machine  Usual shift  Old plan
+    EX1      full         parked
+      T1     full         parked
+      T2     full         parked
+    Loader   full         parked
+      T3     full         parked
+    Dozer    parked       parked
+    Pump     on           on
+
+    Homes closest to their limits (2 of 2), in dB(A)
+    Home           Limit  Usual shift   Old plan  Margin
+    Hillview        14.0    over 43.0  over 16.1    -2.1
+    Creek Cottage   40.0         39.9       16.1    23.9
+
+    """
+  source = cases.two_diggers_and_pump(hillview: 14, creek_cottage: 40)
+  expect_result(source, CommandResult { exit_code: 1, stdout }, "site.json --down Dozer")
+}
+
+test "a name that belongs to no machine is bad input" with scenarios {
+  stderr = "quieter-night: no machine is named \"T7\"\n"
+  expect_result(
+    cases.two_diggers_and_pump(),
+    CommandResult { exit_code: 2, stderr },
+    "site.json --down T1 --down T7",
+  )
+}
+
+test "no plan is printed with a machine down that must run" with scenarios {
+  stderr = "quieter-night: Pump has must_run, so no shift can be planned with it down\n"
+  expect_result(small_site, CommandResult { exit_code: 2, stderr }, "site.json --down pump")
+}
+
+test "a mistake in a machine that's down is still reported" with scenarios {
+  stderr = "quieter-night: two machines are named \"T1\"\n"
+  expect_result(
+    small_site_with(`"T2"`, `"T1"`),
+    CommandResult { exit_code: 2, stderr },
+    "site.json --down EX1",
+  )
+}
+
+test "the help describes --down" with scenarios {
+  scenarios.run(main, autostart: false, () => {
+    expect run_command("--help").stdout.contains("--down NAME")
+  })
 }
