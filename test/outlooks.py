@@ -25,22 +25,25 @@ def odd_outlook(rng, name, widest):
     return outlook
 
 
-def check(seed):
-    """Returns the recommended plan, or None if there's none."""
+def changeable_site(seed):
     rng, site = random.Random(seed), odd_site(seed)
     widest = 180 if len(roster(site)) <= 6 else 25  # The exact search is slow in many winds.
     site["outlooks"] = [odd_outlook(rng, f"outlook {n}", widest) for n in range(rng.randint(1, 3))]
     if rng.random() < 0.2:
         site["outlooks"].append(dict(site["weather"], name="as forecast"))
+    return site
 
+
+def check(site):
+    """Returns the recommended plan, or None if there's none."""
     headline, plan, cells = run_with_outlooks(site)
-    assert not any(hedge in headline + str(cells) for hedge in ["may exist", "at least", "none found"]), seed
+    assert not any(hedge in headline + str(cells) for hedge in ["may exist", "at least", "none found"]), site
     best = [(site, -1 if plan is None else judge(site, plan)[0])]
     for mine, tonnes in best + list(zip(weathers(site).values(), map(tonnes_in, cells))):
-        assert most_tonnes(mine, known=max(tonnes - 1, -1)) == tonnes, seed
+        assert most_tonnes(mine, known=max(tonnes - 1, -1)) == tonnes, site
     return plan
 
 
 if __name__ == "__main__":
-    plans = [check(seed) for seed in range(60)]
+    plans = [check(changeable_site(seed)) for seed in range(60)]
     assert None in plans and {} in plans and any(plans), "the mines no longer reach every outcome"
