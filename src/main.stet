@@ -62,16 +62,14 @@ fn main() -> u8 {
   if tonight.advice.recommended is none { 1 } else { 0 }
 }
 
-fn plan_night(path: Path, down: [Text]) -> Tonight {
-  // The advice is about the site in this file, less the machines that are down, and its old plan is
-  // the old module's for the forecast.
+fn plan_night(path: Path, typed: [Text]) -> Tonight {
+  // The advice is about the site in this file, less the machines that were named, and its old plan
+  // is the old module's for the forecast.
   claim if succeeds {
     any io.read(from) returned source {
       from == path and any site.read(read_from) returned mine {
-        read_from == source and any workshop.what_is_left(whole, names) returned left {
-          identical(whole, mine)
-            and names == down
-            and roster.are_prospects_at(result.advice.prospects, left)
+        read_from == source and any workshop.look_up(within, names) returned down {
+          identical(within, mine) and names == typed and is_about(result, mine, down)
         }
       }
     }
@@ -82,9 +80,17 @@ fn plan_night(path: Path, down: [Text]) -> Tonight {
   }
 
   mine = site.read(io.read(path))
+  down = workshop.look_up(mine, typed)
   prospects = Prospects.predict(workshop.what_is_left(mine, down))
   advice = Advice.new(prospects, old_plan.loudest_first(prospects.forecast()))
   Tonight { advice, roll: workshop.roll_of(mine, down) }
+}
+
+spec fn is_about(tonight: Tonight, mine: site.Site, down: [Text]) -> Bool {
+  workshop.is_roll_of(tonight.roll, mine, down) and any workshop.what_is_left(_, _) returned left {
+    workshop.is_left_of(left, mine, down)
+      and roster.are_prospects_at(tonight.advice.prospects, left)
+  }
 }
 
 fn complain(exit_code: u8, message: Str) -> u8 {

@@ -174,12 +174,16 @@ fn machine_table(night: Night, roll: [Listed], columns: [Column]) -> Text {
   var rows: List<List<Text>> = [["Machine"]]
   rows[0].append(columns.map(column => column.title))
   var position = 0
-  for machine in roll {
+  for done, machine in roll {
+    invariant rows.size == 1 + done and rows[0] == ["Machine"] + columns.map(column => column.title)
+    invariant position == roll[..done].count(each => each.status == :left)
+    invariant has_machines(rows[1..], night, roll[..done], columns)
+
     if machine.status == :left {
       rows.push(machine_row(night, columns, position))
       position += 1
     } else {
-      rows.push([name_cell(machine.name, machine.is_truck)] + columns.map(_ => "parked"))
+      rows.push(parked_row(machine, columns))
     }
   }
 
@@ -194,6 +198,12 @@ spec fn has_machines(rows: [List<Text>], night: Night, roll: [Listed], columns: 
       is_parked_row(rows[at], machine.name, columns)
     }
   }
+}
+
+fn parked_row(machine: Listed, columns: [Column]) -> List<Text> {
+  claim is_parked_row(result, machine.name, columns)
+
+  [name_cell(machine.name, machine.is_truck)] + columns.map(_ => "parked")
 }
 
 spec fn is_parked_row(row: [Text], name: Text, columns: [Column]) -> Bool {

@@ -131,8 +131,9 @@ test "a weather's own search says when it was cut short" {
     """)
 }
 
-fn report_without(source: Str, down: [Text]) -> Text {
+fn report_without(source: Str, typed: [Text]) -> Text {
   mine = site.read(source)
+  down = workshop.look_up(mine, typed)
   prospects = Prospects.predict(workshop.what_is_left(mine, down))
   text(
     Advice.new(prospects, old_plan.loudest_first(prospects.forecast())),

@@ -23,27 +23,27 @@ test "any kind of machine can be down, and a digger takes its trucks with it" {
 }
 
 test "case, spaces at either end and repeats don't matter" {
-  expect names_left([" t2\t", "T2", "pUMP"]) == ["EX1", "T1"]
+  expect names_left(look_up(small_mine(), [" t2\t", "T2", "pUMP"])) == ["EX1", "T1"]
 
   mine = site.read(small_site_with(`"T1"`, `" Émeu "`))
-  expect what_is_left(mine, ["éMEU"]).machine_names() == ["Pump", "EX1", "T2"]
+  expect what_is_left(mine, look_up(mine, ["éMEU"])).machine_names() == ["Pump", "EX1", "T2"]
 }
 
 test "a name that belongs to no machine is refused, and is given as it was written" {
   name = each(" t7 ", "T", "T 1", "T1, T2", "", "Farm", "top", "fast")
-  expect what_is_left(small_mine(), ["T1", name]) fails Mistake {
+  expect look_up(small_mine(), ["T1", name]) fails Mistake {
     message: "no machine is named \"{name}\"",
   }
 }
 
 test "a machine that must run can't be down" {
-  expect what_is_left(site.read(small_site), ["T1", "pump"]) fails Mistake {
+  expect what_is_left(site.read(small_site), ["T1", "Pump"]) fails Mistake {
     message: "Pump has must_run, so no shift can be planned with it down",
   }
 }
 
 test "the roll has every machine, and tells a truck that's idle from one that's down" {
-  expect roll_of(small_mine(), ["t2", "ex1"]) == [
+  expect roll_of(small_mine(), ["T2", "EX1"]) == [
     Listed { name: "EX1", is_truck: false, status: :down },
     Listed { name: "T1", is_truck: true, status: :idle },
     Listed { name: "T2", is_truck: true, status: :down },
