@@ -81,16 +81,20 @@ fn plan_night(path: Path, typed: [Text]) -> Tonight {
 
   mine = site.read(io.read(path))
   down = workshop.look_up(mine, typed)
-  prospects = Prospects.predict(workshop.what_is_left(mine, down))
-  advice = Advice.new(prospects, old_plan.loudest_first(prospects.forecast()))
-  Tonight { advice, roll: workshop.roll_of(mine, down) }
+  left = workshop.what_is_left(mine, down)
+  roll = workshop.roll_of(mine, down)
+  proof workshop.the_roll_has_what_is_left(roll, left, mine, down)
+  prospects = Prospects.predict(left)
+  Tonight { advice: Advice.new(prospects, old_plan.loudest_first(prospects.forecast())), roll }
 }
 
 spec fn is_about(tonight: Tonight, mine: site.Site, down: [Text]) -> Bool {
-  workshop.is_roll_of(tonight.roll, mine, down) and any workshop.what_is_left(_, _) returned left {
-    workshop.is_left_of(left, mine, down)
-      and roster.are_prospects_at(tonight.advice.prospects, left)
-  }
+  prospects = tonight.advice.prospects
+  workshop.is_roll_of(tonight.roll, mine, down)
+    and workshop.has_only_whats_left(prospects.forecast(), tonight.roll, down)
+    and any workshop.what_is_left(_, _) returned left {
+      workshop.is_left_of(left, mine, down) and roster.are_prospects_at(prospects, left)
+    }
 }
 
 fn complain(exit_code: u8, message: Str) -> u8 {

@@ -3,6 +3,7 @@
 part proofs/workshop
 
 import unicode
+import ./night { Night }
 import ./roster { Entry }
 import ./site { Digger, Mistake, Site, Trucks }
 
