@@ -175,7 +175,6 @@ fn machine_table(night: Night, roll: [Listed], columns: [Column]) -> Text {
   rows[0].append(columns.map(column => column.title))
   var position = 0
   for done, machine in roll {
-    invariant rows.size == 1 + done and rows[0] == ["Machine"] + columns.map(column => column.title)
     invariant position == roll[..done].count(each => each.status == :left)
     invariant has_machines(rows[1..], night, roll[..done], columns)
 

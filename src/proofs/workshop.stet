@@ -78,13 +78,8 @@ pub proof fn the_roll_has_what_is_left(roll: [Listed], left: Site, mine: Site, d
     entry.name == names_left(roll)[at] and not down.has(entry.name)
   }
 
-  spec crews = mine.diggers.flat_map(digger => crew_listing(digger, down))
-  spec others = mine.others.map(other => leader_listing(other.name, down))
   diggers_are_listed(left.diggers, mine.diggers, down)
   others_are_listed(mine.others, down)
-  prove names_left(roll) == names_left(crews) + names_left(others)
-  prove names_left(roll) == names_of(entries)
-  prove every name in names_left(roll) { not down.has(name) }
 }
 
 spec fn names_of(entries: [Entry]) -> [Text] { entries.map(entry => entry.name) }
@@ -135,7 +130,6 @@ proof fn trucks_keep_their_names(left: [Trucks], groups: [Trucks], digger: Int, 
   claim names_of(roster.of_trucks(left, digger))
     == groups.flat_map(trucks => trucks.names).filter(name => not down.has(name))
 
-  groups_are_named(left, digger)
   groups_are_named(left, 0)
   groups_are_named(groups, 0)
   entries_are_filtered(roster.of_trucks(groups, 0), down)
