@@ -35,6 +35,30 @@ fleet and limits that only just let its digger work, it can leave that digger pa
 It exits with 0 if it recommends a plan, 1 if it found none, 2 for bad input or a Python module that
 can't be imported, 3 if the module fails after that, and 4 if the report can't be written.
 
+## Planning around machines that are down
+Leave a machine that's in the workshop in the site file, and name it with `--down NAME`, once for
+each machine, before or after the file. Case and spaces at either end don't matter.
+
+    out/quieter-night examples/westerly.json --down dozer --down T2
+
+The report's second line then lists them, whether or not it recommends a plan.
+
+    The recommended plan meets every limit, and no valid plan produces more.
+    Down tonight: T2, Dozer
+
+    Plan         Tonnes/h  Kept  Rules
+    Usual shift     3,250  100%  BROKEN: over the limit at 5 homes
+    Old plan          700   21%  all met
+    Recommended     1,750   53%  all met
+
+A machine that's down keeps its row, and is parked in every plan. A digger's trucks are parked with
+it, but are only listed if they were named too. The rest of the report is what you'd get by cutting
+those machines out of the file, so "Kept" is a share of tonight's usual shift, and the first line and
+"Alone" count only plans that leave them parked.
+
+A name that belongs to no machine is bad input. **So is a machine that has `must_run`,** since no
+valid plan parks it. If the mine can work without it tonight, take its `must_run` out of the file.
+
 ## Planning for other weathers
 A forecast isn't exact, so a site may list `outlooks`, as
 [examples/changeable.json](examples/changeable.json) does. A plan is then valid only if it meets every
@@ -89,7 +113,10 @@ check can't be skipped, and that it accepts exactly the plans in which:
 
 **Proved,** for a run that finishes, whatever the old module answers:
 - The mine that's planned is the one decoded from the file: the same homes, limits, machines, modes,
-  tonnes, trucks needed and machines that must run.
+  tonnes, trucks needed and machines that must run. All that's left out is the machines that are
+  down, and the trucks of a digger that's down. What follows is about that mine.
+- A machine that's left out works in no plan that's shown or counted, and has a row that says
+  "parked" under each. A machine that must run is never left out.
 - The winds are the forecast's and, for each outlook, its direction turned by each multiple of 5
   degrees within its swing and by the swing itself, either way.
 - src/old_module.py is asked about each wind with that site's own numbers, and its predictions and its
@@ -120,6 +147,8 @@ check can't be skipped, and that it accepts exactly the plans in which:
 - Turning decibels into energy. The proofs use a table of energies, rounded up, and every value in
   it is compared with exact arithmetic.
 - Decoding the JSON, and refusing a bad site.
+- Finding the machine that `--down` names, and the "Down tonight" line. test/down.py compares the
+  whole report with one for a file that has those machines cut out, on 80 small mines and a large one.
 - The Python in src/old_module.py. test/glue.py checks each number that it hands to the old module,
   and back. It rounds each prediction up to 0.1 dB, and the proofs are about those rounded levels.
 - The rest of the report: its layout, "Kept", what follows "BROKEN", which homes are listed, and

@@ -23,6 +23,7 @@ data Options {
 
 Options is cli.Cli { site as "SITE", down as "--down NAME" }
 
+// The advice is for the machines that are left, and the roll has every machine in the file.
 data Tonight { advice: Advice, roll: List<Listed> }
 
 fn main() -> u8 {
