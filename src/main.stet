@@ -93,8 +93,11 @@ spec fn is_about(tonight: Tonight, mine: site.Site, down: [Text]) -> Bool {
   prospects = tonight.advice.prospects
   workshop.is_roll_of(tonight.roll, mine, down)
     and workshop.has_only_whats_left(prospects.forecast(), tonight.roll, down)
-    and any workshop.what_is_left(_, _) returned left {
-      workshop.is_left_of(left, mine, down) and roster.are_prospects_at(prospects, left)
+    and any workshop.what_is_left(whole, names) returned left {
+      identical(whole, mine)
+        and names == down
+        and workshop.is_left_of(left, mine, down)
+        and roster.are_prospects_at(prospects, left)
     }
 }
 
