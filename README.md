@@ -29,8 +29,9 @@ modes a machine and 20 homes, it stopped early on none of 20 with 27 machines, a
 outlooks that swing 20 degrees, the 160 take about 5 seconds on four cores, or 25 if they're large
 fleets with nine modes a truck, and 45 if the homes are also among the machines.
 
-A search that stops early still keeps every rule, but it may miss a much better plan. With a large
-fleet and limits that only just let its digger work, it can leave that digger parked.
+A search that stops early still keeps every rule, but it may miss a much better plan. **It can park
+a digger that could have worked, and so recommend 0 tonnes/h.** That has been seen with as few as ten
+trucks, and where slowing them all would have met every limit with 0.5 dB to spare.
 
 It exits with 0 if it recommends a plan, 1 if it found none, 2 for bad input or a Python module that
 can't be imported, 3 if the module fails after that, and 4 if the report can't be written.
@@ -105,45 +106,48 @@ A machine's first mode is its usual one, and parking needs no mode. A truck is h
 given. A digger produces the lesser of what it digs and what its trucks haul.
 
 ## How sure is it?
+A "wind" here is the forecast, or one of the directions that an outlook covers. Directions in between
+are never checked.
+
 **Checked on every run.** No plan is recommended until it has passed a check. It's proved that the
-check can't be skipped, and that it accepts exactly the plans in which:
+check can't be skipped, and that it accepts exactly the *valid* plans, in which:
 - the predicted sound of all the machines together is within the limit at every home, in each wind
 - each machine has exactly one mode, and none that must run is parked
 - each working digger has the trucks that it needs, loading where it digs.
 
-**Proved,** for a run that finishes, whatever the old module answers:
-- The mine that's planned is the one decoded from the file: the same homes, limits, machines, modes,
-  tonnes, trucks needed and machines that must run. All that's left out is the machines that are
-  down, and the trucks of a digger that's down. What follows is about that mine.
-- A machine that's left out works in no plan that's shown or counted, and has a row that says
-  "parked" under each. A machine that must run is never left out.
-- The winds are the forecast's and, for each outlook, its direction turned by each multiple of 5
-  degrees within its swing and by the swing itself, either way.
-- src/old_module.py is asked about each wind with that site's own numbers, and its predictions and its
-  plan are used as it gives them. It's asked for its plan with the forecast's predictions alone.
-- If the old plan or the usual shift is valid in every weather, a plan is recommended that produces
-  at least as much. A valid usual shift is only changed for more production.
-- In a recommended plan, no single machine is predicted above a home's limit in any of the winds,
-  and no digger works with all of its trucks parked.
+**Proved,** for a run that prints a report, whatever the old module answers. Reading the JSON and
+finding the machines that `--down` names are only tested, and these rules rely on both.
+- The report is for the file that was named, with its homes, limits, machines and modes unchanged.
+- A machine that's down works in no plan that's shown or counted, and its row says "parked" under
+  each. The same goes for the trucks of a digger that's down. No other machine is left out, and nor is
+  one that must run. The rules below are about the machines that are left.
+- Each outlook is tried in its own direction, every 5 degrees either side within its swing, and at
+  both ends.
+- The predictions and the old plan are what src/old_module.py answered for this site. The old plan is
+  made from the forecast alone.
+- If the old plan or the usual shift is valid, a plan is recommended that produces at least as much.
+  A valid usual shift is only changed for more production.
+- In a recommended plan, no single machine is predicted above a home's limit in any wind, and no
+  digger works with all of its trucks parked.
 - The first line is true, for a mine of any size. It speaks of a recommended plan exactly if there
   is one. If it says that no valid plan produces more, none does. If it says "No plan meets every
-  limit", there's no valid plan, and some machine must run. That the search's plan produces the
-  tonnes that it counted is checked on every run.
-- "Alone" is true. A number is the production of a plan that has passed the check in that weather.
-  Without "at least", no such plan produces more, and with "no plan" there's none. It's never below
-  a plan in the report that's valid in that weather.
-- The tables' cells give each plan's real tonnes and each machine's real mode, under the right
-  title. They say "all met" exactly for a valid plan, and "over" wherever a plan breaks the limit of
-  a home that's listed.
-- A report that's printed is for the file that was named, and the exit code after planning is 0
-  exactly if a recommendation was written.
+  limit", there's no valid plan, and some machine must run. This relies on the search's count of its
+  plan's tonnes, which is checked on every run.
+- "Alone" is true. A number is what some plan produces that's valid in that weather. Without "at
+  least", no such plan produces more, and with "no plan" there's none. It's never below a plan in the
+  report that's valid in that weather.
+- The tables give each plan's real tonnes and each machine's real mode, under the right plan's title.
+  They say "all met" exactly for a valid plan, and "over" wherever a plan breaks the limit of a home
+  that's listed.
+- It exits with 0 exactly if the report has a recommended plan and was written in full.
 
 **Only tested:**
 - How good the plan is when the search stops early, and that it finds one at all. All that's proved
-  there is that it's no worse than a valid old plan or usual shift. test/known.py holds it to within
-  3% of a known plan, on 52 mines with movable pumps or large fleets.
-- That the limits left out of the search follow from those it's given. If the search's plan broke
-  one, the check would stop the run, and nothing would be printed.
+  there is that it's no worse than a valid old plan or usual shift. On test/known.py's 52 mines it's
+  within 3% of a known plan, but **that doesn't hold for every mine:** on 16 of 660 more fleets of the
+  same kind, it recommended 0 tonnes/h ([REVIEWS.md](REVIEWS.md)).
+- That the search is right to skip a limit in one wind where it has a stricter one. If its plan broke
+  a skipped limit, the check would stop the run, and no report would be printed.
 - Turning decibels into energy. The proofs use a table of energies, rounded up, and every value in
   it is compared with exact arithmetic.
 - Decoding the JSON, and refusing a bad site.
