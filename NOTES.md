@@ -1,10 +1,7 @@
 # Notes
 
 ## Open questions about the spec
-- What should happen when a machine that must run is down? The ticket lets `--down` name any machine
-  and parks it, but rule 2 says that such a machine is never parked, and the ticket doesn't lift
-  that. So it's refused as bad input, with a message that names the machine. If the mine can work
-  without it, the liaison has to take its `must_run` out of the file for that night.
+None.
 
 ## Rules that must always hold
 1. A recommended plan meets the limit at every home, in the forecast and in every direction that each
@@ -50,6 +47,7 @@
 - "Kept" is a share of tonight's usual shift's production, rounded down.
 - A digger isn't parked just because its trucks are down. If that leaves it short, tonight's usual
   shift is broken, and the digger is heard but produces nothing. "Kept" may then be over 100%, or "-".
+- Naming a machine that must run as down is refused as bad input, with a message that names it.
 - The whole site file is checked, so a mistake in a machine that's down is still refused.
 - The report lists the five homes with the least margin, and any others that are over their limits.
   Margins are for the recommended plan, or for the old plan if there's none.

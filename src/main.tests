@@ -526,7 +526,36 @@ test "a name that belongs to no machine is bad input" with scenarios {
 
 test "no plan is printed with a machine down that must run" with scenarios {
   stderr = "quieter-night: Pump has must_run, so no shift can be planned with it down\n"
-  expect_result(small_site, CommandResult { exit_code: 2, stderr }, "site.json --down pump")
+  source = each(Text(small_site), cases.two_diggers_and_pump())
+  expect_result(source, CommandResult { exit_code: 2, stderr }, "site.json --down pump")
+}
+
+test "a digger that's left short of trucks counts as nothing in the usual shift" with scenarios {
+  stdout = """
+    The recommended plan meets every limit, and no valid plan produces more.
+    Down tonight: T3
+
+    Plan         Tonnes/h  Kept  Rules
+    Usual shift     1,160  100%  BROKEN: over the limit at 2 homes; Loader lacks trucks
+    Old plan            0    0%  BROKEN: Loader lacks trucks
+    Recommended       820   70%  all met
+
+    Machine  Usual shift  Old plan  Recommended
+    EX1      full         parked    slow
+      T1     full         full      slow
+      T2     full         full      slow
+    Loader   full         full      parked
+      T3     parked       parked    parked
+    Dozer    full         parked    first gear
+    Pump     on           on        on
+
+    Homes closest to their limits (2 of 2), in dB(A)
+    Home           Limit  Usual shift  Old plan  Recommended  Margin
+    Hillview        41.0    over 45.5      41.0         40.9     0.1
+    Creek Cottage   40.0    over 41.7      37.6         36.7     3.3
+
+    """
+  expect_result(cases.two_diggers_and_pump(), CommandResult { stdout }, "site.json --down T3")
 }
 
 test "a mistake in a machine that's down is still reported" with scenarios {
