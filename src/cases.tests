@@ -1,4 +1,5 @@
 // The sites of the end-to-end cases in main.tests. They have no outlooks until a case adds some.
+import ./sound { Decibels }
 
 pub const bench_and_dumps = """
   \{
@@ -231,4 +232,72 @@ pub fn two_diggers_and_pump(hillview: Int = 41, creek_cottage: Int = 40) -> Text
     .replace(`400, "limit": 41`, "400, \"limit\": {hillview}")
     .replace(`-1500, "limit": 40`, "-1500, \"limit\": {creek_cottage}")
     .replace("\n  ]\n}", ", {pump}]}")
+}
+
+// Each truck's name, its sound power at full speed, and its tonnes at three speeds on three roads.
+const fleet: List<(Text, Decibels, List<Int>)> = [
+  ("T0", 113.3, [348, 303, 258, 331, 288, 245, 313, 272, 232]),
+  ("T1", 114.5, [326, 284, 241, 310, 269, 229, 293, 255, 217]),
+  ("T2", 113.9, [307, 267, 227, 292, 254, 216, 276, 240, 204]),
+  ("T3", 113.0, [370, 322, 274, 352, 306, 260, 333, 290, 246]),
+  ("T4", 112.8, [311, 271, 230, 295, 257, 219, 280, 244, 207]),
+  ("T5", 113.2, [366, 318, 271, 348, 302, 257, 329, 287, 244]),
+  ("T6", 112.2, [353, 307, 261, 335, 292, 248, 318, 276, 235]),
+  ("T7", 112.1, [318, 277, 235, 302, 263, 224, 286, 249, 212]),
+  ("T8", 111.4, [382, 332, 283, 363, 316, 269, 344, 299, 254]),
+  ("T9", 112.0, [335, 291, 248, 318, 277, 236, 302, 262, 223]),
+]
+
+fn fleet_truck(name: Str, power: Decibels, tonnes: [Int]) -> Text {
+  modes = List.filled_by(tonnes.size, at => {
+    speed = ["full", "steady", "slow"][at % 3]
+    """
+      \{"name": "{speed} on road {at / 3}", "place": "road {at / 3}", "loads_at": "face",
+        "sound_power": {power - Decibels(2 * (at % 3))}, "tonnes_per_hour": {tonnes[at]}}
+      """
+  })
+
+  "\{\"names\": [\"{name}\"], \"modes\": [{modes.join(", ")}]}"
+}
+
+// A digger that needs ten trucks. With no slack, the limits only just let them all go slowly on
+// road 2. The spare is an eleventh, which is 3 dB quieter than T0.
+pub fn ten_trucks(slack: Decibels = 0, has_spare: Bool = false) -> Text {
+  var trucks = fleet.map(((name, power, tonnes)) => fleet_truck(name, power, tonnes))
+  if has_spare { trucks.push(fleet_truck("Spare", 110.3, fleet[0].2)) }
+  """
+    \{
+      "weather": \{"wind_from": 270, "wind_speed": 3, "inversion": false},
+      "homes": [
+        \{"name": "H0", "east": -247.43509436424478, "north": 2487.7250398862325,
+          "limit": {34.4 + slack}},
+        \{"name": "H1", "east": -1294.9941252135322, "north": -2138.455100221288,
+          "limit": {33.4 + slack}},
+        \{"name": "H2", "east": 577.0148152204986, "north": 2432.499517577764,
+          "limit": {35.0 + slack}},
+        \{"name": "H3", "east": -2243.031305657998, "north": -1103.9975370616446,
+          "limit": {32.7 + slack}},
+        \{"name": "H4", "east": 1904.389171959506, "north": -1619.66103914473,
+          "limit": {35.7 + slack}},
+        \{"name": "H5", "east": 6.532124174551477, "north": 2499.9914662561887,
+          "limit": {34.6 + slack}},
+        \{"name": "H6", "east": -2476.0521537722216, "north": -345.2038988770874,
+          "limit": {32.4 + slack}},
+        \{"name": "H7", "east": 2191.4185487711443, "north": 1203.1977161305504,
+          "limit": {36.0 + slack}}
+      ],
+      "places": [
+        \{"name": "face", "east": 0, "north": 0, "shielding": 5},
+        \{"name": "road 0", "east": -619, "north": -2, "shielding": 2},
+        \{"name": "road 1", "east": 89, "north": 98, "shielding": 3},
+        \{"name": "road 2", "east": -452, "north": 14, "shielding": 2}
+      ],
+      "diggers": [\{
+        "name": "EX1",
+        "trucks_needed": 10,
+        "modes": [\{"name": "full", "place": "face", "sound_power": 113, "tonnes_per_hour": 4000}],
+        "trucks": [{trucks.join(", ")}]
+      }]
+    }
+    """
 }

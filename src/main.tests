@@ -572,3 +572,74 @@ test "the help describes --down" with scenarios {
     expect run_command("--help").stdout.contains("--down NAME")
   })
 }
+
+test "a mine isn't parked when slowing all of its trucks would do" with scenarios {
+  stdout = """
+    The recommended plan meets every limit. A more productive one may exist.
+
+    Plan         Tonnes/h  Kept  Rules
+    Usual shift     3,416  100%  BROKEN: over the limit at 8 homes
+    Old plan            0    0%  BROKEN: EX1 lacks trucks
+    Recommended     2,274   66%  all met
+
+    Machine  Usual shift     Old plan        Recommended
+    EX1      full            full            full
+      T0     full on road 0  parked          slow on road 2
+      T1     full on road 0  parked          slow on road 2
+      T2     full on road 0  parked          slow on road 2
+      T3     full on road 0  parked          slow on road 2
+      T4     full on road 0  parked          slow on road 2
+      T5     full on road 0  parked          slow on road 2
+      T6     full on road 0  parked          slow on road 2
+      T7     full on road 0  full on road 0  slow on road 2
+      T8     full on road 0  full on road 0  slow on road 2
+      T9     full on road 0  full on road 0  slow on road 2
+
+    Homes closest to their limits (5 of 8), in dB(A)
+    Home  Limit  Usual shift  Old plan  Recommended  Margin
+    H0     34.4    over 38.3      32.5         34.4     0.0
+    H1     33.4    over 38.0      32.0         33.4     0.0
+    H2     35.0    over 38.4      32.8         35.0     0.0
+    H3     32.7    over 37.6      31.5         32.7     0.0
+    H4     35.7    over 38.7      33.4         35.7     0.0
+
+    """
+  expect_result(cases.ten_trucks(), CommandResult { stdout })
+}
+
+test "the trucks that are left are slowed, and one that's down stays parked" with scenarios {
+  stdout = """
+    The recommended plan meets every limit. A more productive one may exist.
+    Down tonight: Spare
+
+    Plan         Tonnes/h  Kept  Rules
+    Usual shift     3,416  100%  BROKEN: over the limit at 8 homes
+    Old plan            0    0%  BROKEN: EX1 lacks trucks
+    Recommended     2,274   66%  all met
+
+    Machine  Usual shift     Old plan        Recommended
+    EX1      full            full            full
+      T0     full on road 0  parked          slow on road 2
+      T1     full on road 0  parked          slow on road 2
+      T2     full on road 0  parked          slow on road 2
+      T3     full on road 0  parked          slow on road 2
+      T4     full on road 0  parked          slow on road 2
+      T5     full on road 0  parked          slow on road 2
+      T6     full on road 0  parked          slow on road 2
+      T7     full on road 0  full on road 0  slow on road 2
+      T8     full on road 0  full on road 0  slow on road 2
+      T9     full on road 0  full on road 0  slow on road 2
+      Spare  parked          parked          parked
+
+    Homes closest to their limits (5 of 8), in dB(A)
+    Home  Limit  Usual shift  Old plan  Recommended  Margin
+    H0     34.4    over 38.3      32.5         34.4     0.0
+    H1     33.4    over 38.0      32.0         33.4     0.0
+    H2     35.0    over 38.4      32.8         35.0     0.0
+    H3     32.7    over 37.6      31.5         32.7     0.0
+    H4     35.7    over 38.7      33.4         35.7     0.0
+
+    """
+  source = cases.ten_trucks(has_spare: true)
+  expect_result(source, CommandResult { stdout }, "site.json --down Spare")
+}
