@@ -16,6 +16,10 @@ None.
 7. "Alone" is never below a plan in the report that's valid in that weather.
 8. A machine that's down works in no plan that the report shows or counts, and nor do the trucks of
    a digger that's down.
+9. No easy change to a recommended plan gives a valid plan that produces more, and the plan behind
+   each "Alone" keeps that rule in its own weather. In an easy change, one machine takes another of
+   its modes, or one digger takes any of its modes while each of its trucks takes its mode of one
+   chosen name, or parks if it has none. The other machines stay as they are.
 
 ## Other rules
 - legacy/mine_noise.py stays as a stand-in for the mine's own module, and README.md warns of that.
@@ -37,6 +41,8 @@ None.
   enough is left alone, unless another mode would produce more.
 - The search's plan parks any machine that adds no production, unless it has `must_run`. Only a
   machine in `others` can have that.
+- If two trucks' modes have names that differ only in case, or in spaces at either end, an easy
+  change may count those as one name or as two. Neither way can beat the recommendation.
 - The search doesn't try for the widest margin among equally productive plans.
 - If a digger has too many ways to run its trucks to try them all, the first line always says that a
   plan, or a better one, "may exist". It says so even if the machines that must run are too loud

@@ -30,6 +30,11 @@ pub type Advice {
     rulebook.is_best_in_all(@prospects.every_night(), @recommended)
   }
 
+  // Even if it was, no easy change gives a valid plan that's more productive.
+  claim if @recommended is some(choices) {
+    rulebook.is_best_of_easy_changes(@prospects.every_night(), choices)
+  }
+
   // With no outlooks, there's nothing to plan for alone.
   claim @alone.size == if @prospects.has_outlooks() { @prospects.weathers.size } else { 0 }
   claim @alone.size <= @prospects.weathers.size and every at, own in @alone {
@@ -45,6 +50,7 @@ spec fn is_fair_alone(
 ) -> Bool {
   night = nights.first() else return false
   is_sound(nights, alone)
+    and resists_easy_changes(nights, alone.choices)
     and is_no_worse(nights, alone.choices, plan.usual_shift(night))
     and is_no_worse(nights, alone.choices, old_plan)
     and (if recommended is some(choices) { is_no_worse(nights, alone.choices, choices) })
@@ -53,6 +59,10 @@ spec fn is_fair_alone(
 spec fn is_sound(nights: [Night], best: Outcome) -> Bool {
   (if best.choices is some(choices) { rulebook.is_valid_in_all(nights, choices) })
     and (if best.is_exhaustive { rulebook.is_best_in_all(nights, best.choices) })
+}
+
+spec fn resists_easy_changes(nights: [Night], best: List<Choice>?) -> Bool {
+  if best is some(choices) { rulebook.is_best_of_easy_changes(nights, choices) }
 }
 
 spec fn is_no_worse(nights: [Night], best: List<Choice>?, other: [Choice]) -> Bool {

@@ -119,3 +119,23 @@ test "a plan that was found for one weather is recommended if it's better and su
 
   expect rescues > 0
 }
+
+fn expect_no_easy_gain(nights: [Night], best: List<Choice>?) {
+  choices = best else return
+  tonnes = model.tonnes_in_all(nights, choices) else panic("the plan breaks a rule")
+  for rival in model.easy_changes(nights[0], choices) {
+    expect (model.tonnes_in_all(nights, rival) else -1) <= tonnes
+  }
+}
+
+test "no easy change beats the recommendation or a weather's own plan, however feeble the search" {
+  feeble = Effort { lineups: 1, partial_plans: 1 }
+  for seed in 0..600 {
+    prospects = model.random_prospects(u64(seed))
+    advice = Advice.new(prospects, old_plan.loudest_first(prospects.forecast()), feeble)
+    expect_no_easy_gain(model.random_winds(u64(seed)), advice.recommended)
+    for at, own in advice.alone {
+      expect_no_easy_gain(prospects.weathers[at].nights, own.choices)
+    }
+  }
+}

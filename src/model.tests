@@ -122,3 +122,29 @@ pub fn tonnes_in_all(nights: [Night], choices: [Choice]) -> Int? {
 pub fn most_tonnes_in_all(nights: [Night]) -> Int? {
   every_plan(nights[0]).filter_map(choices => tonnes_in_all(nights, choices)).max()
 }
+
+// Every plan that the ticket calls an easy change to this one, whether it's valid or not.
+pub fn easy_changes(night: Night, choices: [Choice]) -> List<List<Choice>> {
+  names = Set.of(night.machines.flat_map(machine => machine.modes.map(mode => mode.name)))
+  var rivals = List<List<Choice>>()
+  for at, machine in night.machines {
+    for mode in 0..machine.modes.size {
+      var rival = copy choices
+      rival[at] = :running(mode)
+      rivals.push(rival)
+      for name in names {
+        for truck, other in night.machines {
+          if other.role != :truck(at) { continue }
+          rival[truck] = :parked
+          for position, hauling in other.modes {
+            if hauling.name == name { rival[truck] = :running(position) }
+          }
+        }
+
+        rivals.push(rival)
+      }
+    }
+  }
+
+  rivals
+}

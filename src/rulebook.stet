@@ -1,6 +1,7 @@
 // What SPEC.md asks of a plan, written for claims. None of this runs, and plan.stet has the code
 // that's proved to agree with it.
-import ./night { Mode, Night }
+import unicode
+import ./night { Machine, Mode, Night }
 import ./plan { Choice }
 import ./sound
 
@@ -93,6 +94,62 @@ pub spec fn is_best_in_all(nights: [Night], plan: List<Choice>?) -> Bool {
   nights.size > 0 and every rival: List<Choice> {
     if is_valid_in_all(nights, rival) {
       plan is some(choices) and production(nights[0], rival) <= production(nights[0], choices)
+    }
+  }
+}
+
+// Two trucks may spell a mode's name differently, and a shift boss may or may not overlook that.
+pub spec fn is_named(mode: Mode, name: Text, is_exact: Bool) -> Bool {
+  if is_exact { mode.name == name } else { unicode.name_key(mode.name) == unicode.name_key(name) }
+}
+
+// The truck takes its mode of this name, or parks if it has none.
+pub spec fn takes_named(truck: Machine, choice: Choice, name: Text, is_exact: Bool) -> Bool {
+  match truck.modes.find_where(mode => is_named(mode, name, is_exact)) {
+    some(named) => choice is :running(position) and position == named
+    none => choice == :parked
+  }
+}
+
+pub spec fn changes_only(plan: [Choice], rival: [Choice], machine: Int) -> Bool {
+  rival.size == plan.size and every at in 0..plan.size { at == machine or rival[at] == plan[at] }
+}
+
+pub spec fn changes_crew(
+  night: Night,
+  plan: [Choice],
+  rival: [Choice],
+  digger: Int,
+  name: Text,
+  is_exact: Bool,
+) -> Bool {
+  rival.size == plan.size == night.machines.size and every at, machine in night.machines {
+    if at == digger {
+      machine.role is :digger(_)
+    } else if machine.role is :truck(owner) and owner == digger {
+      takes_named(machine, rival[at], name, is_exact)
+    } else {
+      rival[at] == plan[at]
+    }
+  }
+}
+
+// This machine takes any of its modes. If it's a digger, its trucks may all take their modes of one
+// name too. The other machines are left as they are.
+pub spec fn is_easy_change(night: Night, plan: [Choice], rival: [Choice], machine: Int) -> Bool {
+  rival.get(machine) is some(:running(_))
+    and (changes_only(plan, rival, machine) or any name: Text {
+      changes_crew(night, plan, rival, machine, name, true)
+        or changes_crew(night, plan, rival, machine, name, false)
+    })
+}
+
+pub spec fn is_best_of_easy_changes(nights: [Night], plan: [Choice]) -> Bool {
+  nights.size > 0 and every machine in 0..plan.size {
+    every rival: List<Choice> {
+      if is_easy_change(nights[0], plan, rival, machine) and is_valid_in_all(nights, rival) {
+        production(nights[0], rival) <= production(nights[0], plan)
+      }
     }
   }
 }
