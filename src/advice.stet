@@ -2,6 +2,7 @@
 // plan is checked here, and the claims say that no Advice can skip that check.
 import parallel
 import ./all_winds
+import ./easy_changes
 import ./night { Night }
 import ./plan { Choice }
 import ./prospects { Prospects, Winds }
@@ -83,6 +84,7 @@ spec fn keeps_usual(nights: [Night], best: List<Choice>?) -> Bool {
 // What holds of the best plan for some winds, whether they're one weather's or every weather's.
 spec fn is_settled(nights: [Night], best: Outcome, old_plan: [Choice]) -> Bool {
   is_sound(nights, best)
+    and resists_easy_changes(nights, best.choices)
     and keeps_usual(nights, best.choices)
     and is_no_worse(nights, best.choices, old_plan)
 }
@@ -101,17 +103,23 @@ pub fn Advice.new(prospects: Prospects, old_plan: [Choice], effort: Effort = Eff
     () => best_for_each(weathers, old_plan, effort),
   )
 
-  // A search that stops early may be beaten by a plan that was found for other weathers.
-  var best = together
-  for own in apart {
-    invariant is_settled(nights, best, old_plan)
+  // A search that stops early may be beaten by a plan that was found for other weathers. Easy
+  // changes may then improve on that plan, so they're passed back and forth until none gains.
+  var best = together, alone = apart
+  loop {
+    invariant is_settled(nights, best, old_plan) and are_settled(weathers, alone, old_plan)
 
-    best = improved(nights, best, own.choices)
+    for own in alone {
+      invariant is_settled(nights, best, old_plan)
+
+      best = improved(nights, best, own.choices)
+    }
+
+    next = improved_each(weathers, alone, best.choices)
+    if next == alone { break }
+    alone = next
   }
 
-  alone = List.filled_by(apart.size, at => improved(weathers[at].nights, apart[at], best.choices))
-  prove every at, own in apart { is_settled(weathers[at].nights, own, old_plan) }
-  prove every at, own in alone { is_settled(weathers[at].nights, own, old_plan) }
   prove every at, own in alone {
     is_fair_alone(weathers[at].nights, own, best.choices, old_plan)
   }
@@ -125,10 +133,14 @@ pub fn Advice.new(prospects: Prospects, old_plan: [Choice], effort: Effort = Eff
   }
 }
 
+spec fn are_settled(weathers: [Winds], alone: [Outcome], old_plan: [Choice]) -> Bool {
+  alone.size == weathers.size
+    and every at, own in alone { is_settled(weathers[at].nights, own, old_plan) }
+}
+
 fn best_for_each(weathers: [Winds], old_plan: [Choice], effort: Effort) -> List<Outcome> {
   proved require every winds in weathers { rulebook.is_one_mine(winds.nights) }
-  claim result.size == weathers.size
-  claim every at, own in result { is_settled(weathers[at].nights, own, old_plan) }
+  claim are_settled(weathers, result, old_plan)
 
   parallel.filled_by(weathers.size, at => best_for(weathers[at].nights, old_plan, effort))
 }
@@ -142,20 +154,51 @@ fn best_for(nights: [Night], old_plan: [Choice], effort: Effort) -> Outcome {
   found = all_winds.best_plan(nights, effort)
   var best = better_of(nights, none, plan.usual_shift(nights[0]))
   if found.choices is some(choices) { best = better_of(nights, best, choices) }
-  Outcome { choices: better_of(nights, best, old_plan), is_exhaustive: found.is_exhaustive }
+  best = better_of(nights, best, old_plan)
+  after_easy_changes(nights, Outcome { choices: best, is_exhaustive: found.is_exhaustive })
+}
+
+fn after_easy_changes(nights: [Night], best: Outcome) -> Outcome {
+  proved require rulebook.is_one_mine(nights) and is_sound(nights, best)
+  claim is_sound(nights, result) and resists_easy_changes(nights, result.choices)
+  claim if keeps_usual(nights, best.choices) { keeps_usual(nights, result.choices) }
+  claim every other: List<Choice> {
+    if is_no_worse(nights, best.choices, other) { is_no_worse(nights, result.choices, other) }
+  }
+
+  if best.is_exhaustive { return best }
+  choices = best.choices else return best
+  Outcome { ..best, choices: easy_changes.make_all(nights, choices) }
+}
+
+fn improved_each(weathers: [Winds], alone: [Outcome], rival: List<Choice>?) -> List<Outcome> {
+  proved require every winds in weathers { rulebook.is_one_mine(winds.nights) }
+  proved require alone.size == weathers.size
+    and every at, own in alone { is_sound(weathers[at].nights, own) }
+  claim every old_plan: List<Choice> {
+    if are_settled(weathers, alone, old_plan) { are_settled(weathers, result, old_plan) }
+  }
+
+  claim result.size == weathers.size
+    and if rival is some(choices) {
+      every at, own in result { is_no_worse(weathers[at].nights, own.choices, choices) }
+    }
+
+  List.filled_by(alone.size, at => improved(weathers[at].nights, alone[at], rival))
 }
 
 fn improved(nights: [Night], best: Outcome, rival: List<Choice>?) -> Outcome {
+  proved require rulebook.is_one_mine(nights) and is_sound(nights, best)
   claim every old_plan: List<Choice> {
     if is_settled(nights, best, old_plan) { is_settled(nights, result, old_plan) }
   }
 
-  claim if rival is some(choices) and nights.size > 0 {
-    is_no_worse(nights, result.choices, choices)
-  }
+  claim if rival is some(choices) { is_no_worse(nights, result.choices, choices) }
 
   choices = rival else return best
-  Outcome { ..best, choices: better_of(nights, best.choices, choices) }
+  better = better_of(nights, best.choices, choices)
+  if better == best.choices { return best }
+  after_easy_changes(nights, Outcome { ..best, choices: better })
 }
 
 fn better_of(nights: [Night], best: List<Choice>?, rival: [Choice]) -> List<Choice>? {

@@ -148,3 +148,14 @@ pub fn easy_changes(night: Night, choices: [Choice]) -> List<List<Choice>> {
 
   rivals
 }
+
+// Whether a machine could be parked, or a whole crew, with no rule broken and no tonnes lost.
+pub fn has_spare(night: Night, choices: [Choice]) -> Bool {
+  any at, choice in choices {
+    fewer = List.filled_by(choices.size, other => {
+      if other == at or night.machines[other].role == :truck(at) { :parked } else { choices[other] }
+    })
+
+    choice != :parked and tonnes(night, fewer) == tonnes(night, choices)
+  }
+}

@@ -125,3 +125,20 @@ pub fn output_of(night: Night, plan: [Choice], machine: Size) -> Int {
     :other(_) => mode.tonnes
   }
 }
+
+// Parks each machine that adds no production to a valid plan, unless it must run.
+pub fn park_spares(night: Night, edit plan: List<Choice>) {
+  for at, machine in night.machines {
+    if machine.role is :truck(_) or machine.must_run() { continue }
+    if output_of(night, plan, at) == 0 { plan[at] = :parked }
+  }
+
+  for truck, machine in night.machines {
+    :truck(digger) = machine.role else continue
+    output = output_of(night, plan, digger)
+    chosen = replace(edit plan[truck], Choice.parked)
+    if lacks_trucks(night, plan, digger) or output_of(night, plan, digger) < output {
+      plan[truck] = chosen
+    }
+  }
+}

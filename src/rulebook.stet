@@ -144,14 +144,16 @@ pub spec fn is_easy_change(night: Night, plan: [Choice], rival: [Choice], machin
     })
 }
 
-pub spec fn is_best_of_easy_changes(nights: [Night], plan: [Choice]) -> Bool {
-  nights.size > 0 and every machine in 0..plan.size {
-    every rival: List<Choice> {
-      if is_easy_change(nights[0], plan, rival, machine) and is_valid_in_all(nights, rival) {
-        production(nights[0], rival) <= production(nights[0], plan)
-      }
+pub spec fn is_best_of_changes_to(nights: [Night], plan: [Choice], machine: Int) -> Bool {
+  nights.size > 0 and every rival: List<Choice> {
+    if is_easy_change(nights[0], plan, rival, machine) and is_valid_in_all(nights, rival) {
+      production(nights[0], rival) <= production(nights[0], plan)
     }
   }
+}
+
+pub spec fn is_best_of_easy_changes(nights: [Night], plan: [Choice]) -> Bool {
+  every machine in 0..plan.size { is_best_of_changes_to(nights, plan, machine) }
 }
 
 // The wind changes nothing about a plan but whether it meets the limits.

@@ -213,7 +213,9 @@ fn beam_search(
 
   if beam.find_max_by(partial => partial.tonnes) is some(winner) {
     var choices = retrace(night, stages, history, winner)
-    park_spare_trucks(night, edit choices)
+
+    // In a crew that was thinned, the lineup that does as well without a truck may be missing.
+    plan.park_spares(night, edit choices)
     tonnes = plan.production(night, choices)
     if tonnes != beam[winner].tonnes { panic("the search's plan doesn't produce what it counted") }
     if tonnes > best.tonnes { best = Best { tonnes, choices } }
@@ -329,17 +331,4 @@ fn retrace(night: Night, stages: [Stage], history: [List<Step>], winner: Size) -
   }
 
   choices
-}
-
-// In a crew that was thinned, the lineup that does as well without a truck may have been left out.
-fn park_spare_trucks(night: Night, edit choices: List<Choice>) {
-  for truck, machine in night.machines {
-    :truck(digger) = machine.role else continue
-    output = plan.output_of(night, choices, digger)
-    chosen = replace(edit choices[truck], Choice.parked)
-    if plan.lacks_trucks(night, choices, digger)
-        or plan.output_of(night, choices, digger) < output {
-      choices[truck] = chosen
-    }
-  }
 }
