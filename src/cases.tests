@@ -301,3 +301,23 @@ pub fn ten_trucks(slack: Decibels = 0, has_spare: Bool = false) -> Text {
     }
     """
 }
+
+// The same mine with 2 dB to spare, and two pumps that must run and are too loud together. Each has
+// a mode for each of these places.
+pub fn ten_trucks_and_pumps(weirs: [Str]) -> Text {
+  home = `{"name": "Weir House", "east": 0, "north": -6000, "limit": 40}`
+  places = [("weir", -5500), ("upper weir", -5460)]
+    .filter(((name, _)) => weirs.has(name))
+    .map(((name, north)) => "\{\"name\": \"{name}\", \"east\": 0, \"north\": {north}}")
+  modes = weirs.map(name => {
+    "\{\"name\": \"{name}\", \"place\": \"{name}\", \"sound_power\": 102, \"tonnes_per_hour\": 0}"
+  })
+
+  pumps = [1, 2].map(number => {
+    "\{\"name\": \"Pump {number}\", \"must_run\": true, \"modes\": [{modes.join(", ")}]}"
+  })
+
+  ten_trucks(slack: 2)
+    .replace("],\n  \"places\": [", ", {home}], \"places\": [{places.join(", ")},")
+    .replace(`"diggers"`, "\"others\": [{pumps.join(", ")}], \"diggers\"")
+}

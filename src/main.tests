@@ -643,3 +643,80 @@ test "the trucks that are left are slowed, and one that's down stays parked" wit
   source = cases.ten_trucks(has_spare: true)
   expect_result(source, CommandResult { stdout }, "site.json --down Spare")
 }
+
+test "there's no plan if the pumps are too loud together, even beside a fleet" with scenarios {
+  stdout = """
+    No plan meets every limit. The machines that must run are too loud.
+
+    Plan         Tonnes/h  Kept  Rules
+    Usual shift     3,416  100%  BROKEN: over the limit at 9 homes
+    Old plan            0    0%  BROKEN: over the limit at 1 home
+
+    Machine  Usual shift     Old plan
+    EX1      full            parked
+      T0     full on road 0  parked
+      T1     full on road 0  parked
+      T2     full on road 0  parked
+      T3     full on road 0  parked
+      T4     full on road 0  parked
+      T5     full on road 0  parked
+      T6     full on road 0  parked
+      T7     full on road 0  parked
+      T8     full on road 0  parked
+      T9     full on road 0  parked
+    Pump 1   weir            weir
+    Pump 2   weir            weir
+
+    Homes closest to their limits (5 of 9), in dB(A)
+    Home        Limit  Usual shift   Old plan  Margin
+    Weir House   40.0    over 41.6  over 41.6    -1.6
+    H1           35.4    over 38.0       13.5    21.9
+    H4           37.7    over 38.7       13.4    24.3
+    H3           34.7    over 37.6        6.4    28.3
+    H6           34.4    over 37.5        2.8    31.6
+
+    """
+  expect_result(cases.ten_trucks_and_pumps(["weir"]), CommandResult { exit_code: 1, stdout })
+}
+
+test "a weather alone has no plan if the pumps are too loud together in it" with scenarios {
+  stdout = """
+    No plan meets every limit. The machines that must run are too loud.
+
+    Plan         Tonnes/h  Kept  Rules
+    Usual shift     3,416  100%  BROKEN: over the limit at 9 homes
+    Old plan            0    0%  BROKEN: over the limit at 1 home
+
+    Machine  Usual shift     Old plan
+    EX1      full            parked
+      T0     full on road 0  parked
+      T1     full on road 0  parked
+      T2     full on road 0  parked
+      T3     full on road 0  parked
+      T4     full on road 0  parked
+      T5     full on road 0  parked
+      T6     full on road 0  parked
+      T7     full on road 0  parked
+      T8     full on road 0  parked
+      T9     full on road 0  parked
+    Pump 1   weir            weir
+    Pump 2   weir            weir
+
+    Homes closest to their limits (5 of 9), in dB(A)
+    Home        Limit  Usual shift   Old plan  Margin  Worst in
+    Weir House   40.0    over 43.1  over 43.1    -3.1  still
+    H1           35.4    over 42.4       18.2    17.2  still
+    H3           34.7    over 44.4       11.4    23.3  still
+    H4           37.7    over 38.7       14.4    23.3  still
+    H6           34.4    over 44.9        7.8    26.6  still
+
+    Least margin in each weather, in dB(A), and tonnes/h if planned for alone
+    Weather   Usual shift  Old plan  Closest home    Alone
+    forecast         -3.1      -1.6  Weir House    no plan
+    still           -10.5      -3.1  Weir House    no plan
+
+    """
+  outlook = `{"name": "still", "wind_from": 0, "wind_speed": 0, "inversion": true}`
+  source = with_outlooks(cases.ten_trucks_and_pumps(["weir", "upper weir"]), [outlook])
+  expect_result(source, CommandResult { exit_code: 1, stdout })
+}
