@@ -45,8 +45,9 @@ None.
   change may count those as one name or as two. Neither way can beat the recommendation.
 - The search doesn't try for the widest margin among equally productive plans.
 - If a digger has too many ways to run its trucks to try them all, the first line always says that a
-  plan, or a better one, "may exist". It says so even if the machines that must run are too loud
-  together, though not if one of them is too loud alone.
+  better plan "may exist".
+- The first line says "No plan meets every limit", and "Alone" says "no plan", whenever it would for
+  the machines that must run by themselves. If a plan would be found for them, one is found.
 - The first line speaks for the search over every weather. If that stops early, it says "may exist",
   even where a weather's "Alone" shows that nothing better does.
 - The search is bounded by counts and not by time, so the same file always gives the same report.

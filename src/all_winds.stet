@@ -2,6 +2,7 @@
 // its own, so the search is given one Night that lists the home again for each wind.
 part proofs/all_winds
 
+import ./must_run
 import ./night { Machine, Mode, Night }
 import ./plan { Choice }
 import ./rulebook
@@ -18,16 +19,37 @@ pub fn best_plan(nights: [Night], effort: Effort = Effort {}) -> Outcome {
 
   hearings = hearings_of(nights)
   night = merged(nights, hearings)
-  found = search.best_plan(night, effort)
-  if found.choices is some(choices) and not plan.is_valid_in_all(nights, choices) {
-    panic("the search's plan breaks a rule")
-  }
-
+  var found = search.best_plan(night, effort)
   proof if found.is_exhaustive {
     the_best_is_best_in_all(night, nights, hearings, found.choices)
   }
 
+  if found.choices is none and not found.is_exhaustive { found = plan_for_must_run(nights, effort) }
+  if found.choices is some(choices) and not plan.is_valid_in_all(nights, choices) {
+    panic("the search's plan breaks a rule")
+  }
+
   found
+}
+
+// There's a valid plan exactly if the machines that must run have one with the rest parked. They're
+// searched just as if the file had no others, so that those can't hide the answer.
+fn plan_for_must_run(nights: [Night], effort: Effort) -> Outcome {
+  proved require rulebook.is_one_mine(nights)
+  claim if result.is_exhaustive { rulebook.is_best_in_all(nights, result.choices) }
+
+  // If there are no others, this search has been made already.
+  if nights[0].machines.all(machine => machine.must_run()) {
+    return Outcome { choices: none, is_exhaustive: false }
+  }
+
+  cut = must_run.by_themselves(nights)
+  hearings = hearings_of(cut)
+  night = merged(cut, hearings)
+  found = search.best_plan(night, effort)
+  proof if found.is_exhaustive { the_best_is_best_in_all(night, cut, hearings, found.choices) }
+  choices = found.choices else return found
+  Outcome { choices: must_run.with_the_rest_parked(nights[0], choices), is_exhaustive: false }
 }
 
 // Leaves out a wind at a home if every mode is at least as loud there in another. A plan that meets
