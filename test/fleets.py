@@ -8,6 +8,20 @@ sys.dont_write_bytecode = True
 from known import recommended_tonnes
 from report import heard, roster
 
+# The tonnes that slow/shortfall.py's separate search finds for each ordinary mine, from seed 0.
+SEARCHED = [
+    8250, 8595, 8321, 8391, 8282, 8317, 8554, 8057, 8399, 8632,
+    8469, 8386, 8391, 8615, 8160, 8382, 8376, 9003, 8582, 8873,
+    7843, 8378, 8712, 7957, 8637, 8336, 9462, 8475, 8711, 8207,
+    8405, 8866, 7986, 8648, 8361, 8644, 8561, 8358, 8469, 8413,
+    8529, 8540, 8427, 8960, 8510, 8485, 8441, 7997, 8454, 8368,
+    7976, 8516, 8495, 8965, 8459, 8486, 8625, 7916, 8019, 8464,
+    8668, 8658, 8527, 8443, 8415, 8400, 8422, 8395, 8482, 8611,
+    8590, 8379, 8470, 8130, 8437, 8167, 8395, 9463, 8576, 8592,
+    8418, 8360, 8360, 8366, 8504, 8655, 7349, 8595, 8668, 8280,
+    8267, 7920, 8464, 8800, 7832, 8286, 8530, 8450, 8375, 8825,
+]
+
 
 def make_mine(seed, diggers, trucks, roads, homes, outlooks):
     """Each truck has three speeds on each road, and each limit is 2 dB under the usual shift."""
@@ -52,3 +66,7 @@ if __name__ == "__main__":
     # With only each truck's first road listed, this mine gets 8,383 tonnes/h.
     tonnes = recommended_tonnes(ordinary_mine(49))
     assert tonnes >= 0.97 * 8383, f"seed 49: {tonnes} t/h, but 8383 is possible"
+
+    for seed, known in enumerate(SEARCHED):
+        tonnes = recommended_tonnes(ordinary_mine(seed))
+        assert tonnes >= 0.97 * known, f"seed {seed}: {tonnes} t/h, but {known} is possible"
