@@ -50,7 +50,8 @@ None.
   the machines that must run by themselves. If a plan would be found for them, one is found.
 - The first line speaks for the search over every weather. If that stops early, it says "may exist",
   even where a weather's "Alone" shows that nothing better does.
-- The search is bounded by counts and not by time, so the same file always gives the same report.
+- The search is bounded by counts and not by time, and its random moves have a fixed seed, so
+  the same file always gives the same report.
 - "Kept" is a share of tonight's usual shift's production, rounded down.
 - A digger isn't parked just because its trucks are down. If that leaves it short, tonight's usual
   shift is broken, and the digger is heard but produces nothing. "Kept" may then be over 100%, or "-".

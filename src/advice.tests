@@ -24,7 +24,7 @@ test "on a tie, the old plan's idle trucks are parked" {
 }
 
 test "even a feeble search never loses to a valid old plan" {
-  feeble = Effort { lineups: 1, partial_plans: 1 }
+  feeble = Effort { lineups: 1, partial_plans: 1, moves: 0 }
   var rescues = 0
   for seed in 0..600 {
     night = model.random_night(u64(seed))
@@ -57,7 +57,7 @@ test "the check agrees with the model about every plan" {
 }
 
 test "the old plan is judged in every weather, and one that an outlook breaks may produce more" {
-  effort = each(Effort {}, Effort { lineups: 1, partial_plans: 1 })
+  effort = each(Effort {}, Effort { lineups: 1, partial_plans: 1, moves: 0 })
   var losses = 0
   for seed in 0..400 {
     prospects = model.random_prospects(u64(seed))
@@ -73,7 +73,7 @@ test "the old plan is judged in every weather, and one that an outlook breaks ma
 }
 
 test "each weather's own plan is the best there is for it, unless the search says otherwise" {
-  effort = each(Effort {}, Effort { lineups: 1, partial_plans: 1 })
+  effort = each(Effort {}, Effort { lineups: 1, partial_plans: 1, moves: 0 })
   var misses = 0
   for seed in 0..300 {
     prospects = model.random_prospects(u64(seed))
@@ -102,7 +102,7 @@ test "each weather's own plan is the best there is for it, unless the search say
 }
 
 test "a plan that was found for one weather is recommended if it's better and suits them all" {
-  feeble = Effort { lineups: 1, partial_plans: 1 }
+  feeble = Effort { lineups: 1, partial_plans: 1, moves: 0 }
   var rescues = 0
   for seed in 0..600 {
     prospects = model.random_prospects(u64(seed))
@@ -129,7 +129,7 @@ fn expect_no_easy_gain(nights: [Night], best: List<Choice>?) {
 }
 
 test "no easy change beats the recommendation or a weather's own plan, however feeble the search" {
-  feeble = Effort { lineups: 1, partial_plans: 1 }
+  feeble = Effort { lineups: 1, partial_plans: 1, moves: 0 }
   for seed in 0..600 {
     prospects = model.random_prospects(u64(seed))
     advice = Advice.new(prospects, old_plan.loudest_first(prospects.forecast()), feeble)

@@ -2,6 +2,7 @@
 // its own, so the search is given one Night that lists the home again for each wind.
 part proofs/all_winds
 
+import ./anneal
 import ./must_run
 import ./night { Machine, Mode, Night }
 import ./plan { Choice }
@@ -25,6 +26,10 @@ pub fn best_plan(nights: [Night], effort: Effort = Effort {}) -> Outcome {
   }
 
   if found.choices is none and not found.is_exhaustive { found = plan_for_must_run(nights, effort) }
+  if found.choices is some(choices) and not found.is_exhaustive {
+    found.choices = anneal.improve(night, choices, effort.moves)
+  }
+
   if found.choices is some(choices) and not plan.is_valid_in_all(nights, choices) {
     panic("the search's plan breaks a rule")
   }

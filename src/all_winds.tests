@@ -57,7 +57,7 @@ test "the search finds as much as trying every plan in every wind does" {
 }
 
 test "the other machines never hide that those that must run have no plan, or that they have one" {
-  effort = Effort { lineups: 1, partial_plans: each(1, 4, 1000) }
+  effort = Effort { lineups: 1, partial_plans: each(1, 4, 1000), moves: 10 }
   var ruled_out = 0
   for seed in 0..3000 {
     var nights = model.random_winds(u64(seed))

@@ -238,7 +238,7 @@ fn all_parked(night: Night, machine_count: Int) -> Lineup {
   }
 }
 
-fn shares_of(night: Night, mode: Mode) -> List<Int> {
+pub fn shares_of(night: Night, mode: Mode) -> List<Int> {
   claim result.size == mode.levels.size
   claim every home, share in result { share == mode_share(night, mode, home) }
 

@@ -13,7 +13,7 @@ import ./rulebook
 import ./sound { whole }
 
 // Bounds the work by counts and not by the clock, so that the same night gets the same plan.
-pub data Effort { lineups: Int = 1000, partial_plans: Int = 500_000 }
+pub data Effort { lineups: Int = 1000, partial_plans: Int = 500_000, moves: Int = 3_000_000 }
 
 // If `is_exhaustive`, no valid plan produces more, and with no `choices` there's no valid plan.
 pub data Outcome { choices: List<Choice>?, is_exhaustive: Bool }
