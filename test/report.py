@@ -185,10 +185,10 @@ def run_and_check(site):
     return run_with_outlooks(site)[:2]
 
 
-def run_with_outlooks(site):
+def run_with_outlooks(site, timeout=None):
     """Also returns the cells under "Alone", which are only checked against the plans in the report."""
     Path("site.json").write_text(json.dumps(site))
-    run = subprocess.run([os.environ["PROGRAM"], "site.json"], stdout=subprocess.PIPE, text=True)
+    run = subprocess.run([os.environ["PROGRAM"], "site.json"], stdout=subprocess.PIPE, text=True, timeout=timeout)
     headline, *sections = run.stdout.split("\n\n")
     tables = [[re.split("  +", line.strip()) for line in section.splitlines()] for section in sections]
 

@@ -1,0 +1,12 @@
+#!/usr/bin/env python3
+"""Runs $PROGRAM on 160 machines with many modes, 60 homes and three outlooks, for a minute at most."""
+import sys
+
+sys.dont_write_bytecode = True
+from fleets import make_mine
+from report import judge, run_with_outlooks
+
+for roads, least in [(6, 27_068), (4, 26_314)]:
+    site = make_mine(seed=1, diggers=16, trucks=9, roads=roads, homes=60, outlooks=3)
+    _, plan, _ = run_with_outlooks(site, timeout=60)
+    assert judge(site, plan)[0] >= least, f"{roads} roads: {judge(site, plan)[0]} t/h"
