@@ -1,0 +1,52 @@
+#!/usr/bin/env python3
+"""Times $PROGRAM on mines of the size that's promised a minute at most, in many shapes.
+
+Each has about 160 machines, 60 homes and three outlooks that swing 20 degrees. Run it on an idle
+machine, as: stet build && PROGRAM=$PWD/tmp/main slow/times.py
+"""
+import json
+import os
+import random
+import subprocess
+import sys
+import tempfile
+import time
+from pathlib import Path
+
+sys.dont_write_bytecode = True
+sys.path.insert(0, str(Path(__file__).resolve().parent.parent / "test"))
+from fleets import make_mine
+from report import heard, roster
+
+
+def make_alike(site, _):
+    for digger in site["diggers"]:
+        names = [name for trucks in digger["trucks"] for name in trucks["names"]]
+        digger["trucks"] = [dict(digger["trucks"][0], names=names)]
+
+
+def move_homes_in(site, rng):
+    """Among the machines, few limits follow from others."""
+    usual = {name: modes[0] for name, modes in roster(site).items()}
+    for home in site["homes"]:
+        home.update(east=rng.randint(-1500, 1500), north=rng.randint(-1500, 1500))
+        home["limit"] = round(heard(dict(site, outlooks=[]), usual, home) - 2, 1)
+
+
+def leave(*_):
+    pass
+
+
+# Trucks for each digger, and roads for each truck. Small crews aren't thinned, and large ones are.
+SHAPES = [(1, 9), (2, 9), (3, 3), (4, 1), (4, 6), (9, 1), (9, 3), (9, 9), (19, 6), (79, 6)]
+
+for seed, (trucks, roads) in enumerate(SHAPES):
+    for alter in (leave, make_alike, move_homes_in):
+        site = make_mine(seed, 160 // (1 + trucks), trucks, roads, homes=60, outlooks=3)
+        alter(site, random.Random(seed))
+        with tempfile.NamedTemporaryFile("w", suffix=".json") as file:
+            json.dump(site, file)
+            file.flush()
+            start = time.monotonic()
+            subprocess.run([os.environ["PROGRAM"], file.name], stdout=subprocess.DEVNULL, check=True, timeout=60)
+        print(f"{trucks} trucks, {roads} roads, {alter.__name__}: {time.monotonic() - start:.0f} s", flush=True)
