@@ -50,6 +50,7 @@ None.
   the machines that must run by themselves. If a plan would be found for them, one is found.
 - The first line speaks for the search over every weather. If that stops early, it says "may exist",
   even where a weather's "Alone" shows that nothing better does.
+- A mine of 160 machines, 60 homes and three outlooks that swing 20 degrees takes a minute at most.
 - The search is bounded by counts and not by time, and its random moves have a fixed seed, so
   the same file always gives the same report.
 - "Kept" is a share of tonight's usual shift's production, rounded down.

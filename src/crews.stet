@@ -21,6 +21,13 @@ pub data Crew {
   is_thinned: Bool = false,  // whether lineups that might be useful were left out
 }
 
+// A list of more than `max_lineups` is thinned to `sample_size`. Once that has happened anywhere,
+// no better plan can be ruled out, so there's no reason to keep longer lists than that.
+data Quota { max_lineups: Int, sample_size: Int }
+
+// Samples are sized so that about this many pairs of lineups are compared in the whole mine.
+const sample_comparisons = 300_000_000
+
 // What a crew does in some other plan, called the rival, which a lineup has to equal or beat.
 pub spec data Target { tonnes: Int, shares: List<Int>, trucks_missing: Int = 0 }
 
@@ -68,7 +75,8 @@ pub spec fn is_complete(lineups: [Lineup], night: Night, leader: Int) -> Bool {
 }
 
 // Leaves out a lineup if it breaks a limit by itself, or if another is as good in every way. If
-// that leaves more than `max_lineups` for one of a digger's modes, it keeps a sample.
+// that leaves more than `max_lineups` for one of a digger's modes, it keeps only samples from then
+// on.
 pub fn list(night: Night, max_lineups: Int) -> List<Crew> {
   claim result.map(crew => crew.leader())
     == range_list(0, night.machines.size).filter(each => is_leader(night, each))
@@ -79,15 +87,28 @@ pub fn list(night: Night, max_lineups: Int) -> List<Crew> {
   claim every crew in result { not (crew.is_thinned and crew.lineups.is_empty()) }
 
   var crews = List<Crew>()
+  var quota = Quota { max_lineups, sample_size: min(affordable_sample(night), max_lineups) }
   for at, machine in night.machines {
     match machine.role {
-      :digger(needed) => crews.push(digging_crew(night, at, needed, max_lineups))
+      :digger(needed) => crews.push(digging_crew(night, at, needed, edit quota))
       :truck(_) => {}
       :other(_) => crews.push(lone_crew(night, at))
     }
   }
 
   crews
+}
+
+// For each of its digger's modes, a truck multiplies a sample by its number of choices, and then
+// each pair of those lineups may be compared.
+fn affordable_sample(night: Night) -> Int {
+  var work = 1
+  for truck in night.machines {
+    :truck(digger) = truck.role else continue
+    work += night.machines[digger].modes.size * (1 + truck.modes.size).pow(2)
+  }
+
+  max((2 * sample_comparisons / work).isqrt(), 1)
 }
 
 fn lone_crew(night: Night, at: Size) -> Crew {
@@ -107,7 +128,7 @@ fn lone_crew(night: Night, at: Size) -> Crew {
   Crew { machines: [at], lineups: worth_keeping(lineups) }
 }
 
-fn digging_crew(night: Night, digger: Size, trucks_needed: Int, max_lineups: Int) -> Crew {
+fn digging_crew(night: Night, digger: Size, trucks_needed: Int, edit quota: Quota) -> Crew {
   proved require needs(night, digger, trucks_needed)
   claim result.leader() == digger and not result.lineups.is_empty()
   claim result.is_thinned or is_complete(result.lineups, night, digger)
@@ -123,7 +144,7 @@ fn digging_crew(night: Night, digger: Size, trucks_needed: Int, max_lineups: Int
       or every done in 0..position { keeps_up(finished, night, digger, done, trucks, 0) }
 
     (lineups, were_thinned) =
-      lineups_in_mode(night, digger, position, trucks, trucks_needed, max_lineups)
+      lineups_in_mode(night, digger, position, trucks, trucks_needed, edit quota)
     if were_thinned { is_thinned = true }
     finished.append(lineups)
   }
@@ -144,7 +165,7 @@ fn lineups_in_mode(
   position: Size,
   trucks: [Size],
   trucks_needed: Int,
-  max_lineups: Int,
+  edit quota: Quota,
 ) -> (List<Lineup>, Bool) {
   proved require needs(night, digger, trucks_needed)
   claim result.1 or keeps_up(result.0, night, digger, position, trucks, 0)
@@ -170,8 +191,9 @@ fn lineups_in_mode(
       a_truck_keeps_up(shorter, extended, lineups, night, digger, position, trucks, done)
     }
 
-    if lineups.size > max_lineups {
-      lineups = sample(lineups, max_lineups, spares_of(night, digging, trucks[done + 1..]))
+    if lineups.size > quota.max_lineups {
+      lineups = sample(lineups, quota.sample_size, spares_of(night, digging, trucks[done + 1..]))
+      quota.max_lineups = quota.sample_size
       is_thinned = true
     }
   }

@@ -38,3 +38,12 @@ test "a crew says when it's been thinned, and keeps its most productive lineup" 
   crew = list(night, 1)[0]
   expect crew.is_thinned and tonnes_of(crew) == [0, 700, 1000]
 }
+
+test "a sample is smaller the more modes the mine's trucks have" {
+  var night = small_night()
+  expect affordable_sample(night) > 1000
+
+  modes = List.filled(300, night.machines[1].modes[0])
+  night.machines[1].modes = modes
+  expect affordable_sample(night) == 57
+}
