@@ -26,6 +26,9 @@ const tonne = 1_000_000_000_000_000_000
 // What one share of a home's limit is worth.
 type Price = Int where it >= 0
 
+// About how many shares a round of pricing may look at, on average.
+const shares_per_round = 10_000_000
+
 data Stage {
   crew: Crew,
   profits: List<Worth>,  // of each lineup, highest first
@@ -92,11 +95,18 @@ fn noise_prices(listed: [Crew], home_count: Int) -> List<Price> {
   most_tonnes = listed.sum(crew => crew.lineups.map(lineup => lineup.tonnes).max() else 0)
   var prices = List.filled(home_count, Price(0))
   var change = 0.1 * F64(most_tonnes) * F64(tonne / whole)
-  for _ in 0..500 {
+
+  // In a very large mine, most rounds only choose among the lineups that have been picked before.
+  stride = 1 + listed.sum(crew => crew.lineups.size) * home_count / shares_per_round
+  var picked = List.filled(listed.size, List<Lineup>())
+  for round in 0..500 {
     var excess = List.filled(home_count, -F64(whole))
-    for crew in listed {
-      lineup = crew.lineups.max_by(lineup => profit(lineup, prices)) else panic("it has a lineup")
+    priced = List.filled_by(home_count, home => home).filter(home => prices[home] > 0)
+    for at, crew in listed {
+      lineups = if round % stride == 0 { crew.lineups[..] } else { picked[at][..] }
+      lineup = most_profitable(lineups, prices, priced)
       for home, share in lineup.shares { excess[home] += F64(share) }
+      if stride > 1 { picked[at].push_unique(lineup) }
     }
 
     for home, price in prices {
@@ -114,6 +124,17 @@ fn noise_prices(listed: [Crew], home_count: Int) -> List<Price> {
   }
 
   prices
+}
+
+// `priced` lists the homes whose prices aren't zero, which are few.
+fn most_profitable(lineups: [Lineup], prices: [Price], priced: [Int]) -> read Lineup {
+  best = lineups.find_max_by(lineup => {
+    var left = worth_of(lineup.tonnes)
+    for home in priced { left -= i128(prices[home]) * lineup.shares[home] }
+    left
+  })
+
+  lineups[best else panic("it has a lineup")]
 }
 
 // The machines that must run go first. Any partial plan that has them can be finished by parking
