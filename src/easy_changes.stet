@@ -1,7 +1,9 @@
 // Tries on a plan the changes that a shift boss would, which the rulebook calls easy changes. A
 // search that stopped early may have missed one.
+part proofs/easy_changes
+
 import unicode
-import ./night { Machine, Night }
+import ./night { Machine, Mode, Night }
 import ./plan { Choice }
 import ./rulebook
 
@@ -72,7 +74,13 @@ fn best_gain(
   }
 
   var best: List<Choice>? = none, most = plan.production(nights[0], current)
-  for rival in rivals {
+  for done, rival in rivals {
+    invariant most >= rulebook.production(nights[0], current) and match best {
+      some(better) => is_gain(nights, current, better)
+      none => most == rulebook.production(nights[0], current)
+        and every tried in rivals[..done] { not is_gain(nights, current, tried) }
+    }
+
     tonnes = plan.production(nights[0], rival)
     if tonnes > most and suspects.check(nights, rival) {
       best = rival
@@ -115,28 +123,65 @@ fn changes_to(night: Night, current: [Choice], machine: Size) -> List<List<Choic
     }
   }
 
-  var starts = Set<List<Choice>>()
-  starts.add(copy current)
-  for name in names_of_truck_modes(night, machine) {
-    starts.add(with_trucks_in(night, current, machine, name, is_exact: true))
-    starts.add(with_trucks_in(night, current, machine, name, is_exact: false))
+  // Many names give the trucks the same modes, and each way is only tried once.
+  starts = Set.of(ways_for_trucks(night, current, machine)).into_list()
+  var rivals = List<List<Choice>>()
+  for done, start in starts {
+    invariant every earlier in starts[..done] { has_each_mode(rivals, night, earlier, machine) }
+
+    rivals.append(with_each_mode(night, start, machine))
   }
 
-  mode_count = night.machines[machine].modes.size
-  starts.into_list().flat_map(start => List.filled_by(mode_count, mode => {
-    var rival = copy start
-    rival[machine] = :running(mode)
-    rival
-  }))
+  rivals
 }
 
-fn names_of_truck_modes(night: Night, digger: Size) -> Set<Text> {
-  var names = Set<Text>()
-  for machine in night.machines {
-    if machine.role == :truck(digger) { names.extend(machine.modes.map(mode => mode.name)) }
+fn with_each_mode(night: Night, start: [Choice], machine: Size) -> List<List<Choice>> {
+  require machine < start.size
+  claim has_each_mode(result, night, start, machine)
+
+  rivals = List.filled_by(night.machines[machine].modes.size, mode => {
+    List.filled_by(start.size, at => if at == machine { :running(mode) } else { start[at] })
+  })
+
+  prove every rival: List<Choice> {
+    if rulebook.changes_only(start, rival, machine)
+        and rival[machine] is :running(mode)
+        and mode < rivals.size {
+      rivals[mode] == rival
+    }
   }
 
-  names
+  rivals
+}
+
+// The plan as it is, and with the digger's trucks in their modes of each name.
+fn ways_for_trucks(night: Night, current: [Choice], digger: Size) -> List<List<Choice>> {
+  proved require digger < current.size == night.machines.size
+  claim every rival: List<Choice> {
+    if rulebook.is_easy_change(night, current, rival, digger) and rulebook.is_valid(night, rival) {
+      any way in result { rulebook.changes_only(way, rival, digger) }
+    }
+  }
+
+  names = names_of_truck_modes(night, digger)
+  var ways: List<List<Choice>> = [copy current]
+  for done, name in names {
+    invariant ways.size > 0 and ways[0] == current
+    invariant has_each_name(ways, night, current, digger, names[..done])
+
+    ways.push(with_trucks_in(night, current, digger, name, is_exact: true))
+    ways.push(with_trucks_in(night, current, digger, name, is_exact: false))
+  }
+
+  proof no_name_is_missed(ways, night, current, digger, names)
+  ways
+}
+
+fn names_of_truck_modes(night: Night, digger: Size) -> List<Text> {
+  claim has_truck_modes(result, night, digger)
+
+  trucks = night.machines.filter(machine => machine.role == :truck(digger))
+  Set.of(trucks.flat_map(truck => truck.modes.map(mode => mode.name))).into_list()
 }
 
 fn with_trucks_in(
@@ -146,6 +191,9 @@ fn with_trucks_in(
   name: Text,
   is_exact: Bool,
 ) -> List<Choice> {
+  proved require current.size == night.machines.size
+  claim has_trucks_in(result, night, current, digger, name, is_exact)
+
   List.filled_by(current.size, at => {
     machine = night.machines[at]
     if machine.role == :truck(digger) { choice_named(machine, name, is_exact) } else { current[at] }
