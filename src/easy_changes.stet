@@ -19,6 +19,7 @@ pub fn make_all(nights: [Night], start: [Choice]) -> List<Choice> {
 
   var best = copy start, suspects = Suspects {}
   loop {
+    // Each round gains, which is also why the loop ends.
     invariant best == start or is_gain(nights, start, best)
 
     var better = try_each_machine(nights, best, edit suspects) else return best
@@ -165,10 +166,7 @@ fn ways_for_trucks(night: Night, current: [Choice], digger: Size) -> List<List<C
 
   names = names_of_truck_modes(night, digger)
   var ways: List<List<Choice>> = [copy current]
-  for done, name in names {
-    invariant ways.size > 0 and ways[0] == current
-    invariant has_each_name(ways, night, current, digger, names[..done])
-
+  for name in names {
     ways.push(with_trucks_in(night, current, digger, name, is_exact: true))
     ways.push(with_trucks_in(night, current, digger, name, is_exact: false))
   }

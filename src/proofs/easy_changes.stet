@@ -66,11 +66,8 @@ proof fn a_name_is_tried(
   }
 
   if not rulebook.changes_crew(night, current, rival, digger, name, is_exact) { return }
-  prove not rulebook.lacks_trucks(night, rival, digger)
-  prove any truck in 0..rival.size { rulebook.serves(night, rival, truck, digger) }
   serving = range_list(0, rival.size).find_where(at => rulebook.serves(night, rival, at, digger))
   if serving is some(truck) and rulebook.mode_of(night, rival, truck) is some(mode) {
-    prove rulebook.is_named(mode, name, is_exact) and names.has(mode.name)
     found =
       ways.first_where(each => has_trucks_in(each, night, current, digger, mode.name, is_exact))
     prove found is not none

@@ -34,8 +34,6 @@ proof fn their_part_meets_a_limit(
   fewer_are_quieter(night, rival, home, rival.size)
   prove range_list(0, kept.size).map(rank => rulebook.share_of(cut, theirs, rank, home))
     == kept.map(at => rulebook.share_of(night, rival, at, home))
-  prove range_list(0, kept.size).sum(rank => rulebook.share_of(cut, theirs, rank, home))
-    == kept.sum(at => rulebook.share_of(night, rival, at, home))
 }
 
 spec fn part_of(rival: [Choice], kept: [Size]) -> [Choice] {
@@ -47,7 +45,6 @@ proof fn their_part_is_valid(night: Night, cut: Night, kept: [Size], rival: [Cho
   require rulebook.is_valid(night, rival)
   claim rulebook.is_valid(cut, part_of(rival, kept))
 
-  prove every at in kept { at < rival.size and night.machines[at].role == :other(true) }
   prove every home in 0..cut.homes.size {
     rulebook.meets_limit(cut, part_of(rival, kept), home)
   } by {
