@@ -71,12 +71,12 @@ def make_fleet(rng, truck_count):
     )
 
 
-def check_fleet(seed, truck_count):
-    """The limits only just allow every truck to go slowly on one road."""
-    site = make_fleet(random.Random(seed), truck_count)
+def check_fleet(seed, spare=0):
+    """The limits allow every truck to go slowly on one road, with only `spare` dB left."""
+    site = make_fleet(random.Random(seed), truck_count=8 + seed % 13)
     plan = {name: modes[-1] for name, modes in roster(site).items()}
     for home in site["homes"]:
-        home["limit"] = heard(site, plan, home)
+        home["limit"] = round(heard(site, plan, home) + spare, 1)
 
     known, faults = judge(site, plan)
     tonnes = recommended_tonnes(site)
@@ -87,4 +87,10 @@ if __name__ == "__main__":
     for seed in range(12):
         check_pumps(seed, count=1 + seed % 2)
     for seed in range(40):
-        check_fleet(seed, truck_count=8 + seed % 13)
+        check_fleet(seed)
+
+    # On these, the beam search alone has been seen to park everything.
+    for seed in (54, 140, 168, 218, 230, 292, 362, 380, 441, 472, 557, 576, 584, 596, 609, 674):
+        check_fleet(seed)
+    check_fleet(140, spare=0.5)
+    check_fleet(609, spare=0.2)
