@@ -43,6 +43,8 @@ SHAPES = [(1, 9), (2, 9), (3, 3), (4, 1), (4, 6), (9, 1), (9, 3), (9, 9), (19, 6
 for seed, (trucks, roads) in enumerate(SHAPES):
     for alter in (leave, make_alike, move_homes_in):
         site = make_mine(seed, 160 // (1 + trucks), trucks, roads, homes=60, outlooks=3)
+        for digger in site["diggers"]:
+            digger["trucks_needed"] = min(trucks, 2)
         alter(site, random.Random(seed))
         with tempfile.NamedTemporaryFile("w", suffix=".json") as file:
             json.dump(site, file)

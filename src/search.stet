@@ -29,6 +29,9 @@ type Price = Int where it >= 0
 // About how many shares a round of pricing may look at, on average.
 const shares_per_round = 10_000_000
 
+// The most shares that the beam's partial plans may have in all, if a crew was thinned.
+const max_thinned_shares = 150_000_000
+
 data Stage {
   crew: Crew,
   profits: List<Worth>,  // of each lineup, highest first
@@ -58,7 +61,11 @@ pub fn best_plan(night: Night, effort: Effort = Effort {}) -> Outcome {
   prices = noise_prices(listed, night.homes.size)
   stages = stages_of(night, listed, prices)
   proof if not is_thinned { every_valid_plan_can_be_reached(night, listed, stages) }
-  max_width = effort.partial_plans.ceil_div(max(stages.size, 1))
+
+  // With a thinned crew, no width rules out a better plan, so the widest isn't worth much time.
+  affordable = max_thinned_shares.ceil_div(max(prices.size, 1))
+  plan_count = if is_thinned { min(effort.partial_plans, affordable) } else { effort.partial_plans }
+  max_width = plan_count.ceil_div(max(stages.size, 1))
   var best = Best {}, width = 1
   loop {
     invariant best.is_real(night)
