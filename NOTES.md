@@ -44,8 +44,8 @@ None.
 - If two trucks' modes have names that differ only in case, or in spaces at either end, an easy
   change may count those as one name or as two. Neither way can beat the recommendation.
 - The search doesn't try for the widest margin among equally productive plans.
-- If a digger has too many ways to run its trucks to try them all, the first line always says that a
-  better plan "may exist".
+- If a digger has too many ways to run its trucks to try them all, a recommendation always says that
+  a better plan "may exist".
 - The first line says "No plan meets every limit", and "Alone" says "no plan", whenever it would for
   the machines that must run by themselves. If a plan would be found for them, one is found.
 - The first line speaks for the search over every weather. If that stops early, it says "may exist",

@@ -25,13 +25,36 @@ It prints this, and then each machine's mode in each plan and the homes closest 
 The search may stop before it has ruled out a better plan, and the first line then says so. That
 depends on the modes and the homes too, so no number of machines is safe. On made-up mines with four
 modes a machine and 20 homes, it stopped early on none of 20 with 27 machines, and on 4 of 20 with
-36. 160 machines and 60 homes take about a second, and 1,600 and 400 about a minute. With three
-outlooks that swing 20 degrees, the 160 take about 5 seconds on four cores, or 25 if they're large
-fleets with nine modes a truck, and 45 if the homes are also among the machines.
+36.
 
-A search that stops early still keeps every rule, but it may miss a much better plan. **It can park
-a digger that could have worked, and so recommend 0 tonnes/h.** That has been seen with as few as ten
-trucks, and where slowing them all would have met every limit with 0.5 dB to spare.
+A search that stops early still keeps every rule, and **no easy change can beat its plan.** That is,
+with the other machines left as they are, neither of these gives a valid plan that produces more:
+- One machine, parked or not, takes another of its modes.
+- One digger, parked or not, takes any of its modes, and each of its trucks takes its mode of one
+  chosen name, or parks if it has none of that name.
+
+A change to several machines may still gain. This is how far plans fell short of those from a plain,
+separate search ([slow/shortfall.py](slow/shortfall.py)), which may itself miss the best.
+
+| 100 made-up mines of | Better | Equal | Short | Worst shortfall |
+|-|-|-|-|-|
+| 2 diggers, with 14 trucks each and 12 modes a truck | 83 | 14 | 3 | 0.3% |
+| 1 to 6 diggers, with tighter limits and more trucks needed | 74 | 23 | 3 | 3.6% |
+
+These times were measured on four cores, where they varied by half from one run to the next. Each
+outlook swings 20 degrees, and [slow/times.py](slow/times.py) has 30 such mines.
+
+| Machines | Homes | Outlooks | Modes a truck | Time |
+|-|-|-|-|-|
+| 30 | 20 | 0 | 12 | under a second |
+| 160 | 60 | 0 | 4 | about a second |
+| 160 | 60 | 3 | 3 or 4 | about 5 seconds |
+| 160 | 60 | 3 | 9 to 27 | 5 to 25 seconds |
+| 160 | 60, among the machines | 3 | 3 to 27 | 10 to 50 seconds |
+| 1,600 | 400 | 0 | 4 | about 85 seconds |
+
+Much of that is spent in the old module, which is asked about each mode at each home in each wind, so
+a slower module will add to it.
 
 It exits with 0 if it recommends a plan, 1 if it found none, 2 for bad input or a Python module that
 can't be imported, 3 if the module fails after that, and 4 if the report can't be written.
@@ -85,7 +108,7 @@ what the safety costs ([the whole report](test/changeable.out), which recommends
 A margin is the least at any home, and is negative if the plan is over a limit. "Closest home" is
 where the last plan has its margin. "Alone" is the most that could be produced if only that weather,
 with its swing, had to be met, or "no plan". If that search stopped early, it says "at least 1,234"
-or "none found".
+or "none found". No easy change beats the plan behind it in that weather.
 
 ## The site file
 Start from [examples/westerly.json](examples/westerly.json). Positions are in metres, and sound is
@@ -127,6 +150,10 @@ finding the machines that `--down` names are only tested, and these rules rely o
   made from the forecast alone.
 - If the old plan or the usual shift is valid, a plan is recommended that produces at least as much.
   A valid usual shift is only changed for more production.
+- No easy change to a recommended plan gives a valid plan that produces more, and the same goes for
+  the plan behind each "Alone" in its own weather. That holds whether or not case, and spaces at
+  either end, count in a mode's name. It relies on no tonnes being lost when spare machines are
+  parked after a change, which is checked on every run.
 - In a recommended plan, no single machine is predicted above a home's limit in any wind, and no
   digger works with all of its trucks parked.
 - The first line is true, for a mine of any size. It speaks of a recommended plan exactly if there
@@ -143,9 +170,10 @@ finding the machines that `--down` names are only tested, and these rules rely o
 
 **Only tested:**
 - How good the plan is when the search stops early, and that it finds one at all. All that's proved
-  there is that it's no worse than a valid old plan or usual shift. On test/known.py's 52 mines it's
-  within 3% of a known plan, but **that doesn't hold for every mine:** on 16 of 660 more fleets of the
-  same kind, it recommended 0 tonnes/h ([REVIEWS.md](REVIEWS.md)).
+  there is that no easy change beats it, and nor does a valid old plan or usual shift. It's within 3%
+  of a known plan on test/known.py's 70 mines, and of the separate search on test/fleets.py's 100.
+- That the first line and "Alone" say there's no plan whenever they would for the machines that must
+  run by themselves. It's proved that they're right when they say so.
 - That the search is right to skip a limit in one wind where it has a stricter one. If its plan broke
   a skipped limit, the check would stop the run, and no report would be printed.
 - Turning decibels into energy. The proofs use a table of energies, rounded up, and every value in
@@ -159,7 +187,7 @@ finding the machines that `--down` names are only tested, and these rules rely o
   their printed limits, levels and margins. test/report.py works out every cell afresh for 100 mines.
 - "Worst in", "Closest home" and the margins in each weather. test/outlooks.py works out every cell
   for 60 mines with outlooks, and compares the recommendation and each "Alone" with an exact search.
-  test/large_outlooks.py checks the report and the time for 160 machines.
+  test/large_outlooks.py and test/large_fleets.py check the report and the time for 160 machines.
 - That a run finishes without a panic, and how often the search stops early. test/best.py counts
   that on 80 mines of 14 to 36 machines, and checks each plan that's called the best against a
   separate exact search.
