@@ -156,82 +156,85 @@ pub const lone_dozer = """
   }
   """
 
-pub const two_diggers = """
-  \{
-    "weather": \{"wind_from": 270, "wind_speed": 2},
-    "homes": [
-      \{"name": "Hillview", "east": 1800, "north": 400, "limit": 41},
-      \{"name": "Creek Cottage", "east": 600, "north": -1500, "limit": 40}
-    ],
-    "places": [
-      \{"name": "bench", "east": 200, "north": 300},
-      \{"name": "cut", "east": -300, "north": -100, "shielding": 3},
-      \{"name": "dump", "east": 500, "north": 0},
-      \{"name": "sump", "east": 0, "north": 0, "shielding": 10}
-    ],
-    "diggers": [
-      \{
-        "name": "EX1",
-        "trucks_needed": 1,
-        "modes": [
-          \{"name": "full", "place": "bench", "sound_power": 112, "tonnes_per_hour": 1000},
-          \{"name": "slow", "place": "bench", "sound_power": 109, "tonnes_per_hour": 700}
-        ],
-        "trucks": [
-          \{
-            "names": ["T1"],
-            "modes": [
-              \{"name": "full", "place": "bench", "sound_power": 112, "tonnes_per_hour": 500},
-              \{"name": "slow", "place": "bench", "sound_power": 108, "tonnes_per_hour": 360}
-            ]
-          },
-          \{
-            "names": ["T2"],
-            "modes": [
-              \{"name": "full", "place": "bench", "sound_power": 111, "tonnes_per_hour": 420},
-              \{"name": "slow", "place": "bench", "sound_power": 107.5, "tonnes_per_hour": 310}
-            ]
-          }
-        ]
-      },
-      \{
-        "name": "Loader",
-        "trucks_needed": 1,
-        "modes": [
-          \{"name": "full", "place": "cut", "sound_power": 110, "tonnes_per_hour": 400},
-          \{"name": "slow", "place": "cut", "sound_power": 107, "tonnes_per_hour": 290}
-        ],
-        "trucks": [
-          \{
-            "names": ["T3"],
-            "modes": [
-              \{"name": "full", "place": "cut", "sound_power": 111, "tonnes_per_hour": 380},
-              \{"name": "slow", "place": "cut", "sound_power": 107, "tonnes_per_hour": 270}
-            ]
-          }
-        ]
-      }
-    ],
-    "others": [
-      \{
-        "name": "Dozer",
-        "modes": [
-          \{"name": "full", "place": "dump", "sound_power": 114, "tonnes_per_hour": 240},
-          \{"name": "first gear", "place": "dump", "sound_power": 108, "tonnes_per_hour": 150}
-        ]
-      }
-    ]
-  }
-  """
+// Continues a JSON list that already has an item.
+fn more_items(items: [Text]) -> Text { items.map(item => ", {item}").join("") }
 
-// The same mine with a pump that must run, and these limits at its two homes.
+// Its two homes have these limits, and the `others` follow its dozer.
+pub fn two_diggers(hillview: Int = 41, creek_cottage: Int = 40, others: [Text] = []) -> Text {
+  """
+    \{
+      "weather": \{"wind_from": 270, "wind_speed": 2},
+      "homes": [
+        \{"name": "Hillview", "east": 1800, "north": 400, "limit": {hillview}},
+        \{"name": "Creek Cottage", "east": 600, "north": -1500, "limit": {creek_cottage}}
+      ],
+      "places": [
+        \{"name": "bench", "east": 200, "north": 300},
+        \{"name": "cut", "east": -300, "north": -100, "shielding": 3},
+        \{"name": "dump", "east": 500, "north": 0},
+        \{"name": "sump", "east": 0, "north": 0, "shielding": 10}
+      ],
+      "diggers": [
+        \{
+          "name": "EX1",
+          "trucks_needed": 1,
+          "modes": [
+            \{"name": "full", "place": "bench", "sound_power": 112, "tonnes_per_hour": 1000},
+            \{"name": "slow", "place": "bench", "sound_power": 109, "tonnes_per_hour": 700}
+          ],
+          "trucks": [
+            \{
+              "names": ["T1"],
+              "modes": [
+                \{"name": "full", "place": "bench", "sound_power": 112, "tonnes_per_hour": 500},
+                \{"name": "slow", "place": "bench", "sound_power": 108, "tonnes_per_hour": 360}
+              ]
+            },
+            \{
+              "names": ["T2"],
+              "modes": [
+                \{"name": "full", "place": "bench", "sound_power": 111, "tonnes_per_hour": 420},
+                \{"name": "slow", "place": "bench", "sound_power": 107.5, "tonnes_per_hour": 310}
+              ]
+            }
+          ]
+        },
+        \{
+          "name": "Loader",
+          "trucks_needed": 1,
+          "modes": [
+            \{"name": "full", "place": "cut", "sound_power": 110, "tonnes_per_hour": 400},
+            \{"name": "slow", "place": "cut", "sound_power": 107, "tonnes_per_hour": 290}
+          ],
+          "trucks": [
+            \{
+              "names": ["T3"],
+              "modes": [
+                \{"name": "full", "place": "cut", "sound_power": 111, "tonnes_per_hour": 380},
+                \{"name": "slow", "place": "cut", "sound_power": 107, "tonnes_per_hour": 270}
+              ]
+            }
+          ]
+        }
+      ],
+      "others": [
+        \{
+          "name": "Dozer",
+          "modes": [
+            \{"name": "full", "place": "dump", "sound_power": 114, "tonnes_per_hour": 240},
+            \{"name": "first gear", "place": "dump", "sound_power": 108, "tonnes_per_hour": 150}
+          ]
+        }
+        {more_items(others)}
+      ]
+    }
+    """
+}
+
 pub fn two_diggers_and_pump(hillview: Int = 41, creek_cottage: Int = 40) -> Text {
   mode = `{"name": "on", "place": "sump", "sound_power": 102, "tonnes_per_hour": 0}`
   pump = `{"name": "Pump", "must_run": true, "modes": [` + mode + `]}`
-  two_diggers
-    .replace(`400, "limit": 41`, "400, \"limit\": {hillview}")
-    .replace(`-1500, "limit": 40`, "-1500, \"limit\": {creek_cottage}")
-    .replace("\n  ]\n}", ", {pump}]}")
+  two_diggers(hillview, creek_cottage, [pump])
 }
 
 // Each truck's name, its sound power at full speed, and its tonnes at three speeds on three roads.
@@ -260,11 +263,19 @@ fn fleet_truck(name: Str, power: Decibels, tonnes: [Int]) -> Text {
   "\{\"names\": [\"{name}\"], \"modes\": [{modes.join(", ")}]}"
 }
 
-// A digger that needs ten trucks. With no slack, the limits only just let them all go slowly on
-// road 2. The spare is an eleventh, which is 3 dB quieter than T0.
-pub fn ten_trucks(slack: Decibels = 0, has_spare: Bool = false) -> Text {
-  var trucks = fleet.map(((name, power, tonnes)) => fleet_truck(name, power, tonnes))
-  if has_spare { trucks.push(fleet_truck("Spare", 110.3, fleet[0].2)) }
+fn fleet_trucks() -> List<Text> {
+  fleet.map(((name, power, tonnes)) => fleet_truck(name, power, tonnes))
+}
+
+// A digger that needs ten of these trucks. With no slack, the limits only just let the fleet go
+// slowly on road 2. The last three lists are added to the site's own.
+fn fleet_site(
+  trucks: [Text],
+  slack: Decibels = 0,
+  homes: [Text] = [],
+  places: [Text] = [],
+  others: [Text] = [],
+) -> Text {
   """
     \{
       "weather": \{"wind_from": 270, "wind_speed": 3, "inversion": false},
@@ -285,21 +296,31 @@ pub fn ten_trucks(slack: Decibels = 0, has_spare: Bool = false) -> Text {
           "limit": {32.4 + slack}},
         \{"name": "H7", "east": 2191.4185487711443, "north": 1203.1977161305504,
           "limit": {36.0 + slack}}
+        {more_items(homes)}
       ],
       "places": [
         \{"name": "face", "east": 0, "north": 0, "shielding": 5},
         \{"name": "road 0", "east": -619, "north": -2, "shielding": 2},
         \{"name": "road 1", "east": 89, "north": 98, "shielding": 3},
         \{"name": "road 2", "east": -452, "north": 14, "shielding": 2}
+        {more_items(places)}
       ],
       "diggers": [\{
         "name": "EX1",
         "trucks_needed": 10,
         "modes": [\{"name": "full", "place": "face", "sound_power": 113, "tonnes_per_hour": 4000}],
         "trucks": [{trucks.join(", ")}]
-      }]
+      }],
+      "others": [{others.join(", ")}]
     }
     """
+}
+
+pub fn ten_trucks() -> Text { fleet_site(fleet_trucks()) }
+
+// The spare is 3 dB quieter than T0.
+pub fn ten_trucks_and_spare() -> Text {
+  fleet_site(fleet_trucks() + [fleet_truck("Spare", 110.3, fleet[0].2)])
 }
 
 // The same mine with 2 dB to spare, and two pumps that must run and are too loud together. Each has
@@ -317,7 +338,5 @@ pub fn ten_trucks_and_pumps(weirs: [Str]) -> Text {
     "\{\"name\": \"Pump {number}\", \"must_run\": true, \"modes\": [{modes.join(", ")}]}"
   })
 
-  ten_trucks(slack: 2)
-    .replace("],\n  \"places\": [", ", {home}], \"places\": [{places.join(", ")},")
-    .replace(`"diggers"`, "\"others\": [{pumps.join(", ")}], \"diggers\"")
+  fleet_site(fleet_trucks(), slack: 2, homes: [home], places, others: pumps)
 }

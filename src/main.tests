@@ -483,7 +483,7 @@ test "every machine can be down" with scenarios {
     Creek Cottage   40.0       silent    silent       silent       -
 
     """
-  source = cases.two_diggers
+  source = cases.two_diggers()
   expect_result(source, CommandResult { stdout }, "site.json --down Loader --down Dozer --down EX1")
 }
 
@@ -640,7 +640,7 @@ test "the trucks that are left are slowed, and one that's down stays parked" wit
     H4     35.7    over 38.7      33.4         35.7     0.0
 
     """
-  source = cases.ten_trucks(has_spare: true)
+  source = cases.ten_trucks_and_spare()
   expect_result(source, CommandResult { stdout }, "site.json --down Spare")
 }
 

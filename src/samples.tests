@@ -57,7 +57,8 @@ pub fn small_night(limit: Str = "40") -> Night {
 pub fn small_site_under(outlooks: Str) -> Text { with_outlooks(small_site, [outlooks]) }
 
 pub fn with_outlooks(source: Str, outlooks: [Str]) -> Text {
-  source.replace(`"homes"`, "\"outlooks\": [{outlooks.join(", ")}], \"homes\"")
+  fields = source.strip_prefix("\{") else panic("a site is a JSON object")
+  "\{\"outlooks\": [{outlooks.join(", ")}], {fields}"
 }
 
 // A night with no outlooks.
