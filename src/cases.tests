@@ -156,6 +156,150 @@ pub const lone_dozer = """
   }
   """
 
+pub const dozer_in_second_gear = """
+  \{
+    "weather": \{"wind_from": 270, "wind_speed": 2},
+    "homes": [\{"name": "Hillview", "east": 1700, "north": 200, "limit": 39}],
+    "places": [\{"name": "dump", "east": 0, "north": 0, "shielding": 0}],
+    "others": [
+      \{
+        "name": "Dozer",
+        "modes": [
+          \{"name": "second gear", "place": "dump", "sound_power": 110, "tonnes_per_hour": 200},
+          \{"name": "third gear", "place": "dump", "sound_power": 112, "tonnes_per_hour": 260},
+          \{"name": "full", "place": "dump", "sound_power": 115, "tonnes_per_hour": 300}
+        ]
+      }
+    ]
+  }
+  """
+
+pub const pump_and_dozer = """
+  \{
+    "weather": \{"wind_from": 0, "wind_speed": 1},
+    "homes": [
+      \{"name": "Eastleigh", "east": 1500, "north": 0, "limit": 37},
+      \{"name": "Westbrook", "east": -1900, "north": 0, "limit": 37}
+    ],
+    "places": [
+      \{"name": "east sump", "east": 400, "north": 0, "shielding": 0},
+      \{"name": "west sump", "east": -500, "north": 0, "shielding": 0},
+      \{"name": "dump", "east": 300, "north": 100, "shielding": 0}
+    ],
+    "others": [
+      \{
+        "name": "Pump",
+        "must_run": true,
+        "modes": [
+          \{"name": "east sump", "place": "east sump", "sound_power": 106, "tonnes_per_hour": 0},
+          \{"name": "west sump", "place": "west sump", "sound_power": 106, "tonnes_per_hour": 0}
+        ]
+      },
+      \{
+        "name": "Dozer",
+        "modes": [
+          \{"name": "full", "place": "dump", "sound_power": 108, "tonnes_per_hour": 240},
+          \{"name": "first gear", "place": "dump", "sound_power": 104, "tonnes_per_hour": 150}
+        ]
+      }
+    ]
+  }
+  """
+
+// Eight homes in a row, near a pump that must run. Only the fourth has a limit that allows it.
+pub fn creek_road() -> Text {
+  homes = List.filled_by(8, at => {
+    """
+      \{"name": "{at + 1} Creek Road", "east": {900 + 40 * at}, "north": {100 * at},
+        "limit": {if at == 3 { 45 } else { 30 }}}
+      """
+  })
+
+  """
+    \{
+      "weather": \{"wind_from": 270, "wind_speed": 2},
+      "homes": [{homes.join(", ")}],
+      "places": [\{"name": "sump", "east": 0, "north": 0, "shielding": 0}],
+      "others": [
+        \{
+          "name": "Pump",
+          "must_run": true,
+          "modes": [\{"name": "on", "place": "sump", "sound_power": 104, "tonnes_per_hour": 0}]
+        },
+        \{
+          "name": "Dozer",
+          "modes": [\{"name": "full", "place": "sump", "sound_power": 112, "tonnes_per_hour": 240}]
+        }
+      ]
+    }
+    """
+}
+
+// They're equally loud, and the limit allows exactly ten of them.
+pub fn eleven_drills() -> Text {
+  tonnes = [110, 120, 130, 140, 150, 90, 160, 170, 180, 190, 200]
+  drills = List.filled_by(tonnes.size, at => {
+    """
+      \{"name": "Drill {at + 1}", "modes": [
+        \{"name": "on", "place": "pad", "sound_power": 96, "tonnes_per_hour": {tonnes[at]}}
+      ]}
+      """
+  })
+
+  """
+    \{
+      "weather": \{"wind_from": 0, "wind_speed": 0},
+      "homes": [\{"name": "Farm", "east": 1000, "north": 0, "limit": 35}],
+      "places": [\{"name": "pad", "east": 0, "north": 0, "shielding": 0}],
+      "others": [{drills.join(", ")}]
+    }
+    """
+}
+
+// A digger that works on the top bench or the pit floor, and three trucks with a road for each.
+pub fn bench_or_floor(
+  limit: Int = 40,
+  trucks_needed: Int = 3,
+  bench_tonnes: Int = 1300,
+  floor_tonnes: Int = 1000,
+  has_loads_at: Bool = true,  // for the low road
+  others: [Text] = [],
+) -> Text {
+  loads_at = if has_loads_at { `, "loads_at": "pit floor"` } else { "" }
+  """
+    \{
+      "weather": \{"wind_from": 270, "wind_speed": 2},
+      "homes": [\{"name": "Hillview", "east": 1700, "north": 200, "limit": {limit}}],
+      "places": [
+        \{"name": "top bench", "east": 300, "north": 0, "shielding": 0},
+        \{"name": "pit floor", "east": -100, "north": 0, "shielding": 7},
+        \{"name": "top road", "east": 500, "north": 100, "shielding": 0},
+        \{"name": "low road", "east": 0, "north": 100, "shielding": 4}
+      ],
+      "diggers": [\{
+        "name": "EX1",
+        "trucks_needed": {trucks_needed},
+        "modes": [
+          \{"name": "top bench", "place": "top bench", "sound_power": 112,
+            "tonnes_per_hour": {bench_tonnes}},
+          \{"name": "pit floor", "place": "pit floor", "sound_power": 112,
+            "tonnes_per_hour": {floor_tonnes}}
+        ],
+        "trucks": [\{
+          "names": ["T1", "T2", "T3"],
+          "modes": [
+            \{"name": "top road", "place": "top road", "sound_power": 111,
+              "tonnes_per_hour": 450, "loads_at": "top bench"},
+            \{"name": "low road", "place": "low road", "sound_power": 110,
+              "tonnes_per_hour": 320{loads_at}}
+          ]
+        }]
+      }],
+      "others": [{others.join(", ")}]
+    }
+    """
+}
+
 // Continues a JSON list that already has an item.
 fn more_items(items: [Text]) -> Text { items.map(item => ", {item}").join("") }
 
@@ -251,9 +395,10 @@ const fleet: List<(Text, Decibels, List<Int>)> = [
   ("T9", 112.0, [335, 291, 248, 318, 277, 236, 302, 262, 223]),
 ]
 
-fn fleet_truck(name: Str, power: Decibels, tonnes: [Int]) -> Text {
+// `last_speed` is how it spells the speed of its last mode.
+fn fleet_truck(name: Str, power: Decibels, tonnes: [Int], last_speed: Str = "slow") -> Text {
   modes = List.filled_by(tonnes.size, at => {
-    speed = ["full", "steady", "slow"][at % 3]
+    speed = if at == tonnes.size - 1 { last_speed } else { ["full", "steady", "slow"][at % 3] }
     """
       \{"name": "{speed} on road {at / 3}", "place": "road {at / 3}", "loads_at": "face",
         "sound_power": {power - Decibels(2 * (at % 3))}, "tonnes_per_hour": {tonnes[at]}}
@@ -323,8 +468,18 @@ pub fn ten_trucks_and_spare() -> Text {
   fleet_site(fleet_trucks() + [fleet_truck("Spare", 110.3, fleet[0].2)])
 }
 
-// The same mine with 2 dB to spare, and two pumps that must run and are too loud together. Each has
-// a mode for each of these places.
+// Every other truck has "Slow on road 2" for "slow on road 2".
+pub fn ten_trucks_in_mixed_case() -> Text {
+  trucks = List.filled_by(fleet.size, at => {
+    (name, power, tonnes) = fleet[at]
+    fleet_truck(name, power, tonnes, last_speed: if at % 2 == 0 { "slow" } else { "Slow" })
+  })
+
+  fleet_site(trucks)
+}
+
+// The ten trucks with 2 dB to spare, and two pumps that must run and are too loud together. Each
+// has a mode for each of these places.
 pub fn ten_trucks_and_pumps(weirs: [Str]) -> Text {
   home = `{"name": "Weir House", "east": 0, "north": -6000, "limit": 40}`
   places = [("weir", -5500), ("upper weir", -5460)]

@@ -720,3 +720,209 @@ test "a weather alone has no plan if the pumps are too loud together in it" with
   source = with_outlooks(cases.ten_trucks_and_pumps(["weir", "upper weir"]), [outlook])
   expect_result(source, CommandResult { exit_code: 1, stdout })
 }
+
+test "a digger moves to the pit floor with all of its trucks" with scenarios {
+  stdout = """
+    The recommended plan meets every limit, and no valid plan produces more.
+
+    Plan         Tonnes/h  Kept  Rules
+    Usual shift     1,300  100%  BROKEN: over the limit at 1 home
+    Old plan            0    0%  BROKEN: EX1 lacks trucks
+    Recommended       960   73%  all met
+
+    Machine  Usual shift  Old plan   Recommended
+    EX1      top bench    top bench  pit floor
+      T1     top road     parked     low road
+      T2     top road     parked     low road
+      T3     top road     parked     low road
+
+    Homes closest to their limits (1 of 1), in dB(A)
+    Home      Limit  Usual shift  Old plan  Recommended  Margin
+    Hillview   40.0    over 46.6      39.7         37.0     3.0
+
+    """
+  expect_result(cases.bench_or_floor(), CommandResult { stdout })
+}
+
+test "a valid usual shift is changed for one that produces more" with scenarios {
+  stdout = """
+    The recommended plan meets every limit, and no valid plan produces more.
+
+    Plan         Tonnes/h  Kept  Rules
+    Usual shift       200  100%  all met
+    Old plan          200  100%  all met
+    Recommended       260  130%  all met
+
+    Machine  Usual shift  Old plan     Recommended
+    Dozer    second gear  second gear  third gear
+
+    Homes closest to their limits (1 of 1), in dB(A)
+    Home      Limit  Usual shift  Old plan  Recommended  Margin
+    Hillview   39.0         35.2      35.2         37.2     1.8
+
+    """
+  expect_result(cases.dozer_in_second_gear, CommandResult { stdout })
+}
+
+test "a valid usual shift keeps even the machines that add nothing" with scenarios {
+  stdout = """
+    The recommended plan meets every limit, and no valid plan produces more.
+
+    Plan         Tonnes/h  Kept  Rules
+    Usual shift       900  100%  all met
+    Old plan          900  100%  all met
+    Recommended       900  100%  all met
+
+    Machine     Usual shift  Old plan   Recommended
+    EX1         top bench    top bench  top bench
+      T1        top road     top road   top road
+      T2        top road     top road   top road
+      T3        top road     top road   top road
+    Water cart  on           on         on
+
+    Homes closest to their limits (1 of 1), in dB(A)
+    Home      Limit  Usual shift  Old plan  Recommended  Margin
+    Hillview   48.0         46.7      46.7         46.7     1.3
+
+    """
+  mode = `{"name": "on", "place": "top road", "sound_power": 100, "tonnes_per_hour": 0}`
+  source = cases.bench_or_floor(
+    limit: 48,
+    trucks_needed: 2,
+    bench_tonnes: 900,
+    floor_tonnes: 700,
+    others: [`{"name": "Water cart", "modes": [` + mode + `]}`],
+  )
+  expect_result(source, CommandResult { stdout })
+}
+
+test "a level that equals the limit meets it, and the least productive drill is parked"
+    with scenarios {
+  stdout = """
+    The recommended plan meets every limit, and no valid plan produces more.
+
+    Plan         Tonnes/h  Kept  Rules
+    Usual shift     1,640  100%  BROKEN: over the limit at 1 home
+    Old plan        1,530   93%  all met
+    Recommended     1,550   94%  all met
+
+    Machine   Usual shift  Old plan  Recommended
+    Drill 1   on           parked    on
+    Drill 2   on           on        on
+    Drill 3   on           on        on
+    Drill 4   on           on        on
+    Drill 5   on           on        on
+    Drill 6   on           on        parked
+    Drill 7   on           on        on
+    Drill 8   on           on        on
+    Drill 9   on           on        on
+    Drill 10  on           on        on
+    Drill 11  on           on        on
+
+    Homes closest to their limits (1 of 1), in dB(A)
+    Home  Limit  Usual shift  Old plan  Recommended  Margin
+    Farm   35.0    over 35.5      35.0         35.0     0.0
+
+    """
+  expect_result(cases.eleven_drills(), CommandResult { stdout })
+}
+
+test "every home that's over its limit is listed, even beyond five" with scenarios {
+  stdout = """
+    No plan meets every limit. The machines that must run are too loud.
+
+    Plan         Tonnes/h  Kept  Rules
+    Usual shift       240  100%  BROKEN: over the limit at 7 homes
+    Old plan            0    0%  BROKEN: over the limit at 7 homes
+
+    Machine  Usual shift  Old plan
+    Pump     on           on
+    Dozer    full         parked
+
+    Homes closest to their limits (7 of 8), in dB(A)
+    Home          Limit  Usual shift   Old plan  Margin
+    1 Creek Road   30.0    over 45.6  over 36.9    -6.9
+    2 Creek Road   30.0    over 45.2  over 36.5    -6.5
+    3 Creek Road   30.0    over 44.6  over 35.9    -5.9
+    5 Creek Road   30.0    over 43.0  over 34.3    -4.3
+    6 Creek Road   30.0    over 42.2  over 33.5    -3.5
+    7 Creek Road   30.0    over 41.3  over 32.6    -2.6
+    8 Creek Road   30.0    over 40.4  over 31.7    -1.7
+
+    """
+  expect_result(cases.creek_road(), CommandResult { exit_code: 1, stdout })
+}
+
+test "a machine that must run is moved to make room for another" with scenarios {
+  stdout = """
+    The recommended plan meets every limit, and no valid plan produces more.
+
+    Plan         Tonnes/h  Kept  Rules
+    Usual shift       240  100%  BROKEN: over the limit at 1 home
+    Old plan            0    0%  all met
+    Recommended       240  100%  all met
+
+    Machine  Usual shift  Old plan   Recommended
+    Pump     east sump    east sump  west sump
+    Dozer    full         parked     full
+
+    Homes closest to their limits (2 of 2), in dB(A)
+    Home       Limit  Usual shift  Old plan  Recommended  Margin  Worst in
+    Eastleigh   37.0    over 38.7      34.9         36.7     0.3  northerly
+    Westbrook   37.0         28.5      23.9         32.3     4.7  forecast
+
+    Least margin in each weather, in dB(A), and tonnes/h if planned for alone
+    Weather    Usual shift  Old plan  Recommended  Closest home  Alone
+    forecast          -0.5       3.1          1.5  Eastleigh       240
+    northerly         -1.7       2.1          0.3  Eastleigh       240
+
+    """
+  outlook = `{"name": "northerly", "wind_from": 352.5, "wind_speed": 3, "swing": 6}`
+  expect_result(with_outlooks(cases.pump_and_dozer, [outlook]), CommandResult { stdout })
+}
+
+test "trucks are slowed together even if they spell the mode differently" with scenarios {
+  stdout = """
+    The recommended plan meets every limit. A more productive one may exist.
+
+    Plan         Tonnes/h  Kept  Rules
+    Usual shift     3,416  100%  BROKEN: over the limit at 8 homes
+    Old plan            0    0%  BROKEN: EX1 lacks trucks
+    Recommended     2,274   66%  all met
+
+    Machine  Usual shift     Old plan        Recommended
+    EX1      full            full            full
+      T0     full on road 0  parked          slow on road 2
+      T1     full on road 0  parked          Slow on road 2
+      T2     full on road 0  parked          slow on road 2
+      T3     full on road 0  parked          Slow on road 2
+      T4     full on road 0  parked          slow on road 2
+      T5     full on road 0  parked          Slow on road 2
+      T6     full on road 0  parked          slow on road 2
+      T7     full on road 0  full on road 0  Slow on road 2
+      T8     full on road 0  full on road 0  slow on road 2
+      T9     full on road 0  full on road 0  Slow on road 2
+
+    Homes closest to their limits (5 of 8), in dB(A)
+    Home  Limit  Usual shift  Old plan  Recommended  Margin  Worst in
+    H0     34.4    over 38.3      32.5         34.4     0.0  forecast
+    H1     33.4    over 38.0      32.0         33.4     0.0  forecast
+    H2     35.0    over 38.4      32.8         35.0     0.0  forecast
+    H3     32.7    over 37.6      31.5         32.7     0.0  forecast
+    H4     35.7    over 38.7      33.4         35.7     0.0  forecast
+
+    Least margin in each weather, in dB(A), and tonnes/h if planned for alone
+    Weather         Usual shift  Old plan  Recommended  Closest home           Alone
+    forecast               -5.1       1.0          0.0  H0            at least 2,274
+    after midnight         -5.1       1.0          0.0  H0            at least 2,274
+
+    """
+  outlook = `{"name": "after midnight", "wind_from": 270, "wind_speed": 3, "inversion": false}`
+  source = with_outlooks(cases.ten_trucks_in_mixed_case(), [outlook])
+  expect_result(source, CommandResult { stdout })
+}
+
+test "a truck can't load where its digger never digs" with scenarios {
+  stderr = "quieter-night: T1 loads at \"low road\", where EX1 never digs\n"
+  expect_result(cases.bench_or_floor(has_loads_at: false), CommandResult { exit_code: 2, stderr })
+}
