@@ -2,7 +2,7 @@
 """Measures how far $PROGRAM's plans fall short of a plain, separate search's, for README.md.
 
 It takes a few minutes. Run it as: stet build && PROGRAM=$PWD/tmp/main slow/shortfall.py
-The search shares nothing with the program but the old module. test/fleets.py keeps its answers.
+The search shares nothing with the program but the old module. test/support/mines.py keeps its answers.
 """
 import math
 import multiprocessing
@@ -15,10 +15,9 @@ from pathlib import Path
 
 sys.dont_write_bytecode = True
 sys.path.insert(0, str(Path(__file__).resolve().parent.parent / "test"))
-from fleets import SEARCHED, make_mine, ordinary_mine
-from known import recommended_tonnes
-from large import level
-from report import judge, roster
+from support.mines import SEARCHED, make_mine, ordinary_mine
+from support.reports import recommended_tonnes
+from support.rules import judge, level, roster
 
 
 def annealed_tonnes(site, runs=4, moves=250_000):
@@ -98,4 +97,4 @@ def measure(make_site):
 if __name__ == "__main__":
     searched = measure(ordinary_mine)
     measure(varied_mine)
-    assert searched == SEARCHED, f"test/fleets.py should have {searched}"
+    assert searched == SEARCHED, f"test/support/mines.py should have {searched}"

@@ -15,8 +15,8 @@ from pathlib import Path
 
 sys.dont_write_bytecode = True
 sys.path.insert(0, str(Path(__file__).resolve().parent.parent / "test"))
-from fleets import make_mine
-from report import heard, roster
+from support.mines import make_mine
+from support.rules import heard, roster
 
 
 def make_alike(site, _):

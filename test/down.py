@@ -1,7 +1,7 @@
 #!/usr/bin/env python3
 """Runs $PROGRAM with machines down, and compares the report with one for a file that has them cut out.
 
-On small mines, that one is worked out cell by cell, and compared with best.py's exact search.
+On small mines, that one is worked out cell by cell, and compared with an exact search.
 """
 import json
 import os
@@ -12,9 +12,9 @@ import sys
 from pathlib import Path
 
 sys.dont_write_bytecode = True
-from large import make_site
-from outlooks import changeable_site, check
-from report import odd_site, roster
+from support.exact_search import check_is_best
+from support.mines import changeable_site, make_site, odd_site
+from support.rules import roster
 
 
 def cut_out(site, down):
@@ -67,14 +67,13 @@ def check_down(site, rng, share):
     return left
 
 
-if __name__ == "__main__":
-    plans = []
-    for seed in range(80):
-        rng, site = random.Random(-seed), changeable_site(seed) if seed % 2 else odd_site(seed)
-        plans.append(check(check_down(site, rng, share=rng.choice([0.15, 0.3, 0.7]))))
-    assert None in plans and {} in plans and any(plans), "the mines no longer reach every outcome"
+plans = []
+for seed in range(80):
+    rng, site = random.Random(-seed), changeable_site(seed) if seed % 2 else odd_site(seed)
+    plans.append(check_is_best(check_down(site, rng, share=rng.choice([0.15, 0.3, 0.7]))))
+assert None in plans and {} in plans and any(plans), "the mines no longer reach every outcome"
 
-    # The search stops early here, and still has to do as well as it does with the machines cut out.
-    site = make_site(seed=1, diggers=12, trucks_each=10, others=28, homes=60)
-    site["outlooks"] = [dict(name="backing", wind_from=240, wind_speed=3, inversion=True, swing=20)]
-    check_down(site, random.Random(1), share=0.1)
+# The search stops early here, and still has to do as well as it does with the machines cut out.
+site = make_site(seed=1, diggers=12, trucks_each=10, others=28, homes=60)
+site["outlooks"] = [dict(name="backing", wind_from=240, wind_speed=3, inversion=True, swing=20)]
+check_down(site, random.Random(1), share=0.1)

@@ -3,8 +3,9 @@
 import sys
 
 sys.dont_write_bytecode = True
-from fleets import make_mine
-from report import judge, run_with_outlooks
+from support.mines import make_mine
+from support.reports import run_with_outlooks
+from support.rules import judge
 
 for roads, least in [(6, 27_068), (4, 26_314)]:
     site = make_mine(seed=1, diggers=16, trucks=9, roads=roads, homes=60, outlooks=3)

@@ -4,8 +4,9 @@ import sys
 import time
 
 sys.dont_write_bytecode = True
-from large import make_site
-from report import judge, run_with_outlooks, tonnes_in
+from support.mines import make_site
+from support.reports import run_with_outlooks, tonnes_in
+from support.rules import judge
 
 site = make_site(seed=1, diggers=12, trucks_each=10, others=28, homes=60)
 site["outlooks"] = [
