@@ -16,7 +16,7 @@ from pathlib import Path
 sys.dont_write_bytecode = True
 sys.path.insert(0, str(Path(__file__).resolve().parent.parent / "test"))
 from support.mines import SEARCHED, make_mine, ordinary_mine
-from support.reports import recommended_tonnes
+from support.reports import checked_answer
 from support.rules import judge, level, roster
 
 
@@ -79,7 +79,7 @@ def varied_mine(seed):
 def compare(site):
     with tempfile.TemporaryDirectory() as folder:
         os.chdir(folder)
-        return recommended_tonnes(site), annealed_tonnes(site)
+        return checked_answer(site).tonnes, annealed_tonnes(site)
 
 
 def measure(make_site):

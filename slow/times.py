@@ -4,10 +4,8 @@
 Each has about 160 machines, 60 homes and three outlooks that swing 20 degrees. Run it on an idle
 machine, as: stet build && PROGRAM=$PWD/tmp/main slow/times.py
 """
-import json
-import os
+import contextlib
 import random
-import subprocess
 import sys
 import tempfile
 import time
@@ -15,8 +13,9 @@ from pathlib import Path
 
 sys.dont_write_bytecode = True
 sys.path.insert(0, str(Path(__file__).resolve().parent.parent / "test"))
+from support import program
 from support.mines import make_mine
-from support.rules import heard, roster
+from support.rules import heard, usual_shift
 
 
 def make_alike(site, _):
@@ -27,7 +26,7 @@ def make_alike(site, _):
 
 def move_homes_in(site, rng):
     """Among the machines, few limits follow from others."""
-    usual = {name: modes[0] for name, modes in roster(site).items()}
+    usual = usual_shift(site)
     for home in site["homes"]:
         home.update(east=rng.randint(-1500, 1500), north=rng.randint(-1500, 1500))
         home["limit"] = round(heard(dict(site, outlooks=[]), usual, home) - 2, 1)
@@ -46,9 +45,8 @@ for seed, (trucks, roads) in enumerate(SHAPES):
         for digger in site["diggers"]:
             digger["trucks_needed"] = min(trucks, 2)
         alter(site, random.Random(seed))
-        with tempfile.NamedTemporaryFile("w", suffix=".json") as file:
-            json.dump(site, file)
-            file.flush()
+        with tempfile.TemporaryDirectory() as folder, contextlib.chdir(folder):
             start = time.monotonic()
-            subprocess.run([os.environ["PROGRAM"], file.name], stdout=subprocess.DEVNULL, check=True, timeout=60)
+            exit_code, _ = program.run(site, timeout=program.PROMISED_SECONDS)
+        assert exit_code == 0
         print(f"{trucks} trucks, {roads} roads, {alter.__name__}: {time.monotonic() - start:.0f} s", flush=True)

@@ -8,9 +8,9 @@ import itertools
 import sys
 
 sys.dont_write_bytecode = True
-from support.exact_search import most_tonnes
+from support.exact_search import check_is_best, most_tonnes
 from support.mines import make_site, odd_site
-from support.reports import run_and_check
+from support.reports import checked_answer
 from support.rules import judge, roster
 
 
@@ -26,13 +26,10 @@ def check_the_reference():
 
 def is_called_best(site):
     """Returns whether the program says that nothing is better, and if so checks that."""
-    headline, plan = run_and_check(site)
-    if "may exist" in headline:
+    answer = checked_answer(site)
+    if "may exist" in answer.headline:
         return False
-    tonnes = -1 if plan is None else judge(site, plan)[0]
-
-    # Starting one tonne lower shows that the reference can find the program's plan too.
-    assert most_tonnes(site, known=max(tonnes - 1, -1)) == tonnes
+    check_is_best(site, answer)
     return True
 
 

@@ -3,17 +3,14 @@
 
 On small mines, that one is worked out cell by cell, and compared with an exact search.
 """
-import json
-import os
 import random
-import re
-import subprocess
 import sys
-from pathlib import Path
 
 sys.dont_write_bytecode = True
+from support import program
 from support.exact_search import check_is_best
 from support.mines import changeable_site, make_site, odd_site
+from support.reports import checked_answer, name_cell
 from support.rules import roster
 
 
@@ -30,18 +27,6 @@ def cut_out(site, down):
     )
 
 
-def run(site, before=(), after=()):
-    """Returns the exit code, and each of the report's sections as a list of lines."""
-    Path("site.json").write_text(json.dumps(site))
-    done = subprocess.run([os.environ["PROGRAM"], *before, "site.json", *after], stdout=subprocess.PIPE, text=True)
-    return done.returncode, [section.splitlines() for section in done.stdout.split("\n\n")]
-
-
-def cells(lines):
-    """A truck's indent is kept."""
-    return [re.split("(?<=[^ ])  +", line) for line in lines]
-
-
 def check_down(site, rng, share):
     """Takes about `share` of the machines down, and returns the site that's left."""
     names = list(roster(site))
@@ -50,19 +35,19 @@ def check_down(site, rng, share):
     typed = [rng.choice([name, name.lower(), f" {name}  "]) for name in down + down[:2]]
     rng.shuffle(typed)
     options = [[word for name in half for word in ("--down", name)] for half in (typed[::2], typed[1::2])]
-    code, sections = run(site, *options)
+    code, report = program.run(site, *options)
 
     left = cut_out(site, down)
-    expected_code, expected = run(left)
+    expected_code, expected_report = program.run(left)
+    sections, expected = program.sections(report), program.sections(expected_report)
     if down:
         expected[0].append("Down tonight: " + ", ".join(down))
 
-    titles, *rows = cells(expected[2])
+    titles, *rows = program.cells(expected[2])
     rows = {row[0].strip(): row[1:] for row in rows}
-    leaders = {machine["name"] for machine in site["diggers"] + site["others"]}
     parked = ["parked"] * (len(titles) - 1)
-    expected[2] = [titles] + [["  " * (name not in leaders) + name, *rows.get(name, parked)] for name in names]
-    sections[2] = cells(sections[2])
+    expected[2] = [titles] + [[name_cell(site, name), *rows.get(name, parked)] for name in names]
+    sections[2] = program.cells(sections[2])
     assert (code, sections) == (expected_code, expected), f"{sections}\nexpected {expected}"
     return left
 
@@ -70,7 +55,10 @@ def check_down(site, rng, share):
 plans = []
 for seed in range(80):
     rng, site = random.Random(-seed), changeable_site(seed) if seed % 2 else odd_site(seed)
-    plans.append(check_is_best(check_down(site, rng, share=rng.choice([0.15, 0.3, 0.7]))))
+    left = check_down(site, rng, share=rng.choice([0.15, 0.3, 0.7]))
+    answer = checked_answer(left)
+    check_is_best(left, answer)
+    plans.append(answer.plan)
 assert None in plans and {} in plans and any(plans), "the mines no longer reach every outcome"
 
 # The search stops early here, and still has to do as well as it does with the machines cut out.

@@ -9,7 +9,7 @@ import sys
 
 sys.dont_write_bytecode = True
 from support.mines import make_fleet, make_site
-from support.reports import recommended_tonnes
+from support.reports import checked_answer
 from support.rules import heard, judge, roster
 
 
@@ -32,8 +32,8 @@ def check_pumps(seed, count):
 
     others, pumps = site["others"][:-count], site["others"][-count:]
     held = itertools.product(*([dict(pump, modes=[mode]) for mode in pump["modes"]] for pump in pumps))
-    known = max(recommended_tonnes(dict(site, others=others + list(choice))) for choice in held)
-    tonnes = recommended_tonnes(site)
+    known = max(checked_answer(dict(site, others=others + list(choice))).tonnes for choice in held)
+    tonnes = checked_answer(site).tonnes
     assert tonnes >= min(known, 0.97 * known), f"seed {seed}: {tonnes} t/h, but {known} is possible"
 
 
@@ -45,7 +45,7 @@ def check_fleet(seed, spare=0):
         home["limit"] = round(heard(site, plan, home) + spare, 1)
 
     known, faults = judge(site, plan)
-    tonnes = recommended_tonnes(site)
+    tonnes = checked_answer(site).tonnes
     assert not faults and tonnes >= 0.97 * known, f"seed {seed}: {tonnes} t/h, but {known} is possible"
 
 

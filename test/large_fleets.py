@@ -4,10 +4,10 @@ import sys
 
 sys.dont_write_bytecode = True
 from support.mines import make_mine
-from support.reports import run_with_outlooks
-from support.rules import judge
+from support.program import PROMISED_SECONDS
+from support.reports import checked_answer
 
 for roads, least in [(6, 27_068), (4, 26_314)]:
     site = make_mine(seed=1, diggers=16, trucks=9, roads=roads, homes=60, outlooks=3)
-    _, plan, _ = run_with_outlooks(site, timeout=60)
-    assert judge(site, plan)[0] >= least, f"{roads} roads: {judge(site, plan)[0]} t/h"
+    tonnes = checked_answer(site, timeout=PROMISED_SECONDS).tonnes
+    assert tonnes >= least, f"{roads} roads: {tonnes} t/h"

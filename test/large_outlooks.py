@@ -1,21 +1,18 @@
 #!/usr/bin/env python3
 """Runs $PROGRAM on 160 machines, 60 homes and three outlooks, which should take a minute at most."""
 import sys
-import time
 
 sys.dont_write_bytecode = True
 from support.mines import make_site
-from support.reports import run_with_outlooks, tonnes_in
-from support.rules import judge
+from support.program import PROMISED_SECONDS
+from support.reports import checked_answer, tonnes_in
 
 site = make_site(seed=1, diggers=12, trucks_each=10, others=28, homes=60)
 site["outlooks"] = [
     dict(name=f"from {bearing}", wind_from=bearing, wind_speed=3, inversion=bearing < 300, swing=20)
     for bearing in (240, 300, 180)
 ]
-start = time.monotonic()
-_, plan, cells = run_with_outlooks(site)
-assert time.monotonic() - start < 60, "it took over a minute, with the checks of its report"
+answer = checked_answer(site, timeout=PROMISED_SECONDS)
 
 # The search stops early here, so this holds it near the least that any one weather allows.
-assert judge(site, plan)[0] >= 0.9 * min(map(tonnes_in, cells))
+assert answer.tonnes >= 0.9 * min(map(tonnes_in, answer.alone_cells))

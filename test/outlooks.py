@@ -8,6 +8,11 @@ import sys
 sys.dont_write_bytecode = True
 from support.exact_search import check_is_best
 from support.mines import changeable_site
+from support.reports import checked_answer
 
-plans = [check_is_best(changeable_site(seed)) for seed in range(60)]
+plans = []
+for site in map(changeable_site, range(60)):
+    answer = checked_answer(site)
+    check_is_best(site, answer)
+    plans.append(answer.plan)
 assert None in plans and {} in plans and any(plans), "the mines no longer reach every outcome"

@@ -7,7 +7,7 @@ import sys
 
 sys.dont_write_bytecode = True
 from support.mines import odd_site
-from support.reports import run_and_check
+from support.reports import checked_answer
 
-plans = [run_and_check(odd_site(seed))[1] for seed in range(100)]
+plans = [checked_answer(odd_site(seed)).plan for seed in range(100)]
 assert None in plans and {} in plans and any(plans), "the mines no longer reach every outcome"

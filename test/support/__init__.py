@@ -2,6 +2,7 @@
 
 mines         makes up sites
 rules         judges a plan for a site
-reports       runs the built program, and checks every cell of its report
+program       runs the built program, and splits up its report
+reports       runs it, and checks every cell of its report
 exact_search  finds the most that a mine can produce
 """

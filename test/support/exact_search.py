@@ -7,8 +7,8 @@ import itertools
 import math
 import operator
 
-from .reports import run_with_outlooks, tonnes_in
-from .rules import judge, level, weathers, winds
+from .reports import tonnes_in
+from .rules import level, weathers, winds
 
 
 def lineups_by_crew(site):
@@ -83,11 +83,15 @@ def most_tonnes(site, known=-1):
     return visit(0, 0, [1.0] * limit_count, known)
 
 
-def check_is_best(site):
-    """Returns the recommended plan, or None if there's none."""
-    headline, plan, cells = run_with_outlooks(site)
-    assert not any(hedge in headline + str(cells) for hedge in ["may exist", "at least", "none found"]), site
-    best = [(site, -1 if plan is None else judge(site, plan)[0])]
-    for mine, tonnes in best + list(zip(weathers(site).values(), map(tonnes_in, cells))):
-        assert most_tonnes(mine, known=max(tonnes - 1, -1)) == tonnes, site
-    return plan
+def is_most(site, tonnes):
+    """Starting one tonne lower shows that this search can find the program's plan too."""
+    return most_tonnes(site, known=max(tonnes - 1, -1)) == tonnes
+
+
+def check_is_best(site, answer):
+    """Fails unless the recommendation and each "Alone" are called the best, and are."""
+    printed = answer.headline + str(answer.alone_cells)
+    assert not any(hedge in printed for hedge in ["may exist", "at least", "none found"]), site
+    assert is_most(site, answer.tonnes), site
+    for alone, cell in zip(weathers(site).values(), answer.alone_cells):
+        assert is_most(alone, tonnes_in(cell)), site

@@ -3,7 +3,7 @@ import itertools
 import math
 import random
 
-from .rules import heard, level, modes_by_machine, roster
+from .rules import heard, level, roster, usual_shift
 
 
 def odd_site(seed):
@@ -40,7 +40,7 @@ def odd_site(seed):
         others=[dict(name=next(names), must_run=rng.random() < 0.3, modes=modes()) for _ in range(rng.randint(1, 4))],
         homes=[],
     )
-    usual, excess = [modes[0] for modes in roster(site).values()], rng.uniform(-3, 16)
+    usual, excess = usual_shift(site).values(), rng.uniform(-3, 16)
     for n in range(rng.randint(1, 9)):
         home = dict(name=f"H{n}", east=rng.uniform(-2000, 2000), north=rng.uniform(-2000, 2000))
         limit = level(site, usual, home) - excess + rng.uniform(-2, 2)
@@ -107,7 +107,7 @@ def make_site(seed, diggers, trucks_each, others, homes):
     site["others"] = [other(n) for n in range(others)]
 
     # Each limit is a few decibels below what the usual shift makes there.
-    usual = [machine_modes[0] for machine_modes in modes_by_machine(site).values()]
+    usual = usual_shift(site).values()
     for n in range(homes):
         angle, distance = rng.uniform(0, math.tau), rng.uniform(2000, 3500)
         home = dict(name=f"H{n}", east=distance * math.sin(angle), north=distance * math.cos(angle))
@@ -167,7 +167,7 @@ def make_mine(seed, diggers, trucks, roads, homes, outlooks):
             name=f"EX{d}", trucks_needed=2, modes=modes([dict(place=face)], 340 * trucks),
             trucks=[dict(names=[f"T{d}-{n}"], modes=modes(ways, 350)) for n in range(trucks)]))
 
-    usual = {name: each[0] for name, each in roster(site).items()}
+    usual = usual_shift(site)
     for n in range(homes):
         angle, far = rng.uniform(0, math.tau), rng.uniform(2000, 3500)
         home = dict(name=f"H{n}", east=round(far * math.sin(angle)), north=round(far * math.cos(angle)))

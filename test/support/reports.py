@@ -1,12 +1,50 @@
 """Runs $PROGRAM on a site, and works out every cell of its report afresh."""
-import json
 import math
-import os
-import re
-import subprocess
-from pathlib import Path
+from typing import NamedTuple
 
-from .rules import heard, judge, old_plan, roster, weathers
+from . import program
+from .rules import heard, judge, old_plan, roster, usual_shift, weathers
+
+
+class Answer(NamedTuple):
+    headline: str
+    plan: dict | None  # the recommended one, or None if there's none
+    tonnes: int  # what it produces, or -1 if there's none
+    alone_cells: list  # These are only checked against the plans in the report.
+
+
+def checked_answer(site, timeout=None):
+    """Runs the program, and fails unless the whole report is right for the plan that it recommends."""
+    exit_code, report = program.run(site, timeout=timeout)
+    [headline], *sections = program.sections(report)
+    tables = [program.cells(lines) for lines in sections]
+
+    plans = {"Usual shift": usual_shift(site), "Old plan": old_plan(site)}
+    valid_tonnes = [tonnes for tonnes, faults in (judge(site, plan) for plan in plans.values()) if not faults]
+    if headline.startswith("The recommended plan meets every limit"):
+        plans["Recommended"] = recommended_plan(site, machine_table=tables[1])
+        tonnes, faults = judge(site, plans["Recommended"])
+        assert exit_code == 0 and not faults and tonnes >= max(valid_tonnes, default=0), report
+    else:
+        tonnes = -1
+        assert exit_code == 1 and not valid_tonnes, report
+
+    expected = [list(rows(site, plans)) for rows in (production_rows, machine_rows, home_rows)]
+    alone_cells = []
+    if site.get("outlooks"):
+        alone_cells = [row[-1] for row in tables[3][2:]]
+        expected.append(list(weather_rows(site, plans, alone_cells)))
+    assert tables == expected, f"{report}\nexpected {expected}"
+    return Answer(headline, plans.get("Recommended"), tonnes, alone_cells)
+
+
+def recommended_plan(site, machine_table):
+    modes = roster(site)
+    return {
+        name.strip(): next(mode for mode in modes[name.strip()] if mode["name"] == chosen)
+        for name, _, _, chosen in machine_table[1:]
+        if chosen != "parked"
+    }
 
 
 def production_rows(site, plans):
@@ -21,7 +59,13 @@ def production_rows(site, plans):
 def machine_rows(site, plans):
     yield ["Machine", *plans]
     for name in roster(site):
-        yield [name] + [plan[name]["name"] if name in plan else "parked" for plan in plans.values()]
+        modes = [plan[name]["name"] if name in plan else "parked" for plan in plans.values()]
+        yield [name_cell(site, name), *modes]
+
+
+def name_cell(site, name):
+    is_truck = all(machine["name"] != name for machine in site["diggers"] + site["others"])
+    return "  " * is_truck + name
 
 
 def home_rows(site, plans):
@@ -59,45 +103,3 @@ def tonnes_in(alone_cell):
     if alone_cell in ("no plan", "none found"):
         return -1
     return int(alone_cell.removeprefix("at least ").replace(",", ""))
-
-
-def run_and_check(site):
-    """Returns the report's first line, and the recommended plan, or None if there's none."""
-    return run_with_outlooks(site)[:2]
-
-
-def run_with_outlooks(site, timeout=None):
-    """Also returns the cells under "Alone", which are only checked against the plans in the report."""
-    Path("site.json").write_text(json.dumps(site))
-    run = subprocess.run([os.environ["PROGRAM"], "site.json"], stdout=subprocess.PIPE, text=True, timeout=timeout)
-    headline, *sections = run.stdout.split("\n\n")
-    tables = [[re.split("  +", line.strip()) for line in section.splitlines()] for section in sections]
-
-    modes = roster(site)
-    usual = {name: choices[0] for name, choices in modes.items()}
-    plans = {"Usual shift": usual, "Old plan": old_plan(site, usual)}
-    valid_tonnes = [tonnes for tonnes, faults in (judge(site, plan) for plan in plans.values()) if not faults]
-    if headline.startswith("The recommended plan meets every limit"):
-        plans["Recommended"] = {
-            name: next(mode for mode in modes[name] if mode["name"] == chosen)
-            for name, _, _, chosen in tables[1][1:]
-            if chosen != "parked"
-        }
-        tonnes, faults = judge(site, plans["Recommended"])
-        assert run.returncode == 0 and not faults and tonnes >= max(valid_tonnes, default=0), run.stdout
-    else:
-        assert run.returncode == 1 and not valid_tonnes, run.stdout
-
-    expected = [list(rows(site, plans)) for rows in (production_rows, machine_rows, home_rows)]
-    alone_cells = []
-    if site.get("outlooks"):
-        alone_cells = [row[-1] for row in tables[3][2:]]
-        expected.append(list(weather_rows(site, plans, alone_cells)))
-    assert tables == expected, f"{run.stdout}\nexpected {expected}"
-    return headline, plans.get("Recommended"), alone_cells
-
-
-def recommended_tonnes(site):
-    """Returns -1 if there's no recommendation."""
-    _, plan = run_and_check(site)
-    return -1 if plan is None else judge(site, plan)[0]

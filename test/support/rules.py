@@ -19,11 +19,8 @@ def roster(site):
     return modes | {other["name"]: other["modes"] for other in site["others"]}
 
 
-def modes_by_machine(site):
-    modes = {machine["name"]: machine["modes"] for machine in site["diggers"] + site["others"]}
-    for digger in site["diggers"]:
-        modes |= {name: trucks["modes"] for trucks in digger["trucks"] for name in trucks["names"]}
-    return modes
+def usual_shift(site):
+    return {name: modes[0] for name, modes in roster(site).items()}
 
 
 def weathers(site):
@@ -86,7 +83,8 @@ def judge(site, plan):
     return tonnes, faults
 
 
-def old_plan(site, usual):
+def old_plan(site):
+    usual = usual_shift(site)
     essential = {other["name"] for other in site["others"] if other["must_run"]}
     parks = mine_noise.loudest_first(
         [[round(level(site, [mode], home), 1) for home in site["homes"]] for mode in usual.values()],
