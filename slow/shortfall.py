@@ -15,7 +15,7 @@ from pathlib import Path
 
 sys.dont_write_bytecode = True
 sys.path.insert(0, str(Path(__file__).resolve().parent.parent / "test"))
-from support.mines import SEARCHED, make_mine, ordinary_mine
+from support.mines import SEARCHED, many_road_mine, ordinary_mine
 from support.reports import checked_answer
 from support.rules import judge, level, roster
 
@@ -67,7 +67,7 @@ def annealed_tonnes(site, runs=4, moves=250_000):
 def varied_mine(seed):
     """It has tighter and uneven limits, and a digger may need all of its trucks."""
     rng = random.Random(seed)
-    site = make_mine(seed, rng.randint(1, 6), rng.randint(6, 14), rng.randint(2, 5), rng.randint(5, 30), 0)
+    site = many_road_mine(seed, rng.randint(1, 6), rng.randint(6, 14), rng.randint(2, 5), rng.randint(5, 30), 0)
     tighter = rng.choice([0, 1, 3, 5])
     for home in site["homes"]:
         home["limit"] = round(home["limit"] - tighter + rng.uniform(-1, 1), 1)

@@ -14,7 +14,7 @@ from pathlib import Path
 sys.dont_write_bytecode = True
 sys.path.insert(0, str(Path(__file__).resolve().parent.parent / "test"))
 from support import program
-from support.mines import make_mine
+from support.mines import many_road_mine
 from support.rules import heard, usual_shift
 
 
@@ -41,7 +41,7 @@ SHAPES = [(1, 9), (2, 9), (3, 3), (4, 1), (4, 6), (9, 1), (9, 3), (9, 9), (19, 6
 
 for seed, (trucks, roads) in enumerate(SHAPES):
     for alter in (leave, make_alike, move_homes_in):
-        site = make_mine(seed, 160 // (1 + trucks), trucks, roads, homes=60, outlooks=3)
+        site = many_road_mine(seed, 160 // (1 + trucks), trucks, roads, homes=60, outlooks=3)
         for digger in site["diggers"]:
             digger["trucks_needed"] = min(trucks, 2)
         alter(site, random.Random(seed))

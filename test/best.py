@@ -9,13 +9,13 @@ import sys
 
 sys.dont_write_bytecode = True
 from support.exact_search import check_is_best, most_tonnes
-from support.mines import make_site, odd_site
+from support.mines import odd_mine, two_face_mine
 from support.reports import checked_answer
 from support.rules import judge, roster
 
 
 def check_the_reference():
-    sites = [site for site in map(odd_site, range(400)) if len(roster(site)) <= 6]
+    sites = [site for site in map(odd_mine, range(400)) if len(roster(site)) <= 6]
     for site in sites:
         modes = roster(site)
         every_plan = itertools.product(*([None] + choices for choices in modes.values()))
@@ -34,9 +34,9 @@ def is_called_best(site):
 
 
 check_the_reference()
-assert all(is_called_best(odd_site(seed)) for seed in range(40))
+assert all(is_called_best(odd_mine(seed)) for seed in range(40))
 
 # These have 14, 20, 27 and 36 machines. README.md gives how often the search stops early.
 shapes = [(2, 4, 4, 10), (3, 4, 5, 12), (3, 6, 6, 20), (4, 6, 8, 20)]
-stopped_early = [sum(not is_called_best(make_site(seed, *shape)) for seed in range(20)) for shape in shapes]
+stopped_early = [sum(not is_called_best(two_face_mine(seed, *shape)) for seed in range(20)) for shape in shapes]
 assert stopped_early == [0, 0, 0, 4], stopped_early

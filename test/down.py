@@ -9,7 +9,7 @@ import sys
 sys.dont_write_bytecode = True
 from support import program
 from support.exact_search import check_is_best
-from support.mines import changeable_site, make_site, odd_site
+from support.mines import changeable_mine, odd_mine, two_face_mine
 from support.reports import checked_answer, name_cell
 from support.rules import roster
 
@@ -54,7 +54,7 @@ def check_down(site, rng, share):
 
 plans = []
 for seed in range(80):
-    rng, site = random.Random(-seed), changeable_site(seed) if seed % 2 else odd_site(seed)
+    rng, site = random.Random(-seed), changeable_mine(seed) if seed % 2 else odd_mine(seed)
     left = check_down(site, rng, share=rng.choice([0.15, 0.3, 0.7]))
     answer = checked_answer(left)
     check_is_best(left, answer)
@@ -62,6 +62,6 @@ for seed in range(80):
 assert None in plans and {} in plans and any(plans), "the mines no longer reach every outcome"
 
 # The search stops early here, and still has to do as well as it does with the machines cut out.
-site = make_site(seed=1, diggers=12, trucks_each=10, others=28, homes=60)
+site = two_face_mine(seed=1, diggers=12, trucks_each=10, others=28, homes=60)
 site["outlooks"] = [dict(name="backing", wind_from=240, wind_speed=3, inversion=True, swing=20)]
 check_down(site, random.Random(1), share=0.1)

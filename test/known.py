@@ -8,7 +8,7 @@ import random
 import sys
 
 sys.dont_write_bytecode = True
-from support.mines import make_fleet, make_site
+from support.mines import one_digger_mine, two_face_mine
 from support.reports import checked_answer
 from support.rules import heard, judge, roster
 
@@ -26,7 +26,7 @@ def add_pump(site, rng, name):
 
 def check_pumps(seed, count):
     """A plan that holds each pump to one sump is still valid when the pumps have a choice."""
-    site, rng = make_site(seed, diggers=6, trucks_each=7, others=14, homes=30), random.Random(seed)
+    site, rng = two_face_mine(seed, diggers=6, trucks_each=7, others=14, homes=30), random.Random(seed)
     for n in range(count):
         add_pump(site, rng, f"Pump {n}")
 
@@ -39,7 +39,7 @@ def check_pumps(seed, count):
 
 def check_fleet(seed, spare=0):
     """The limits allow every truck to go slowly on one road, with only `spare` dB left."""
-    site = make_fleet(random.Random(seed), truck_count=8 + seed % 13)
+    site = one_digger_mine(random.Random(seed), truck_count=8 + seed % 13)
     plan = {name: modes[-1] for name, modes in roster(site).items()}
     for home in site["homes"]:
         home["limit"] = round(heard(site, plan, home) + spare, 1)

@@ -3,11 +3,11 @@
 import sys
 
 sys.dont_write_bytecode = True
-from support.mines import make_site
+from support.mines import two_face_mine
 from support.program import PROMISED_SECONDS
 from support.reports import checked_answer, tonnes_in
 
-site = make_site(seed=1, diggers=12, trucks_each=10, others=28, homes=60)
+site = two_face_mine(seed=1, diggers=12, trucks_each=10, others=28, homes=60)
 site["outlooks"] = [
     dict(name=f"from {bearing}", wind_from=bearing, wind_speed=3, inversion=bearing < 300, swing=20)
     for bearing in (240, 300, 180)

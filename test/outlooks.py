@@ -7,11 +7,11 @@ import sys
 
 sys.dont_write_bytecode = True
 from support.exact_search import check_is_best
-from support.mines import changeable_site
+from support.mines import changeable_mine
 from support.reports import checked_answer
 
 plans = []
-for site in map(changeable_site, range(60)):
+for site in map(changeable_mine, range(60)):
     answer = checked_answer(site)
     check_is_best(site, answer)
     plans.append(answer.plan)

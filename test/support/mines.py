@@ -6,7 +6,7 @@ import random
 from .rules import heard, level, roster, usual_shift
 
 
-def odd_site(seed):
+def odd_mine(seed):
     """Every number that can have a fraction has one, and a digger may need more trucks than it has."""
     rng = random.Random(seed)
     names = (f"M{n}" for n in itertools.count())
@@ -62,8 +62,9 @@ def odd_outlook(rng, name, widest):
     return outlook
 
 
-def changeable_site(seed):
-    rng, site = random.Random(seed), odd_site(seed)
+def changeable_mine(seed):
+    """An odd mine with one to four outlooks."""
+    rng, site = random.Random(seed), odd_mine(seed)
     widest = 180 if len(roster(site)) <= 6 else 25  # The exact search is slow in many winds.
     site["outlooks"] = [odd_outlook(rng, f"outlook {n}", widest) for n in range(rng.randint(1, 3))]
     if rng.random() < 0.2:
@@ -71,8 +72,11 @@ def changeable_site(seed):
     return site
 
 
-def make_site(seed, diggers, trucks_each, others, homes):
-    """No two machines are alike, and the homes are all round the mine, which is the hard case."""
+def two_face_mine(seed, diggers, trucks_each, others, homes):
+    """Each digger has two faces, and each machine has two speeds at each of two places.
+
+    No two machines are alike, and the homes are all round the mine, which is the hard case.
+    """
     rng = random.Random(seed)
     places = []
 
@@ -115,8 +119,11 @@ def make_site(seed, diggers, trucks_each, others, homes):
     return site
 
 
-def make_fleet(rng, truck_count):
-    """One digger needs all of its trucks, and each has three speeds on each of three roads."""
+def one_digger_mine(rng, truck_count):
+    """One digger needs all of its trucks, and each has three speeds on each of three roads.
+
+    The caller gives the homes their limits.
+    """
     roads = [
         dict(name=f"road {n}", east=rng.randint(-900, 900), north=rng.randint(-900, 900), shielding=rng.randint(0, 3))
         for n in range(3)
@@ -143,7 +150,7 @@ def make_fleet(rng, truck_count):
     )
 
 
-def make_mine(seed, diggers, trucks, roads, homes, outlooks):
+def many_road_mine(seed, diggers, trucks, roads, homes, outlooks):
     """Each truck has three speeds on each road, and each limit is 2 dB under the usual shift."""
     rng, places = random.Random(seed), []
     site = dict(weather=dict(wind_from=270, wind_speed=3, inversion=False),
@@ -179,7 +186,8 @@ def make_mine(seed, diggers, trucks, roads, homes, outlooks):
 
 
 def ordinary_mine(seed):
-    return make_mine(seed, diggers=2, trucks=14, roads=4, homes=20, outlooks=0)
+    """Its two diggers have too many ways to run their trucks for the program to try them all."""
+    return many_road_mine(seed, diggers=2, trucks=14, roads=4, homes=20, outlooks=0)
 
 
 # The tonnes that slow/shortfall.py's separate search finds for each ordinary mine, from seed 0.
