@@ -1,7 +1,6 @@
 import ./model
-import ./old_plan
 import ./plan { usual }
-import ./samples { only, small_night }
+import ./samples { advice_for, feeble, only, small_night }
 import ./search
 
 test "a night that's quiet enough is left alone, even with a truck to spare" {
@@ -24,16 +23,14 @@ test "on a tie, the old plan's idle trucks are parked" {
 }
 
 test "even a feeble search never loses to a valid old plan" {
-  feeble = Effort { lineups: 1, partial_plans: 1, moves: 0 }
   var rescues = 0
   for seed in 0..600 {
     night = model.random_night(u64(seed))
-    old_choices = old_plan.loudest_first(night)
-    old_tonnes = model.tonnes(night, old_choices) else continue
-    choices =
-      Advice.new(only(night), old_choices, feeble).recommended else panic("there's a valid plan")
+    advice = advice_for(only(night), feeble)
+    old_tonnes = model.tonnes(night, advice.old_plan) else continue
+    choices = advice.recommended else panic("there's a valid plan")
     expect model.tonnes(night, choices) is some(tonnes) and tonnes >= old_tonnes
-    if choices == old_choices and search.best_plan(night, feeble).choices != choices {
+    if choices == advice.old_plan and search.best_plan(night, feeble).choices != choices {
       rescues += 1
     }
   }
@@ -57,27 +54,27 @@ test "the check agrees with the model about every plan" {
 }
 
 test "the old plan is judged in every weather, and one that an outlook breaks may produce more" {
-  effort = each(Effort {}, Effort { lineups: 1, partial_plans: 1, moves: 0 })
+  effort = each(Effort {}, feeble)
   var losses = 0
   for seed in 0..400 {
-    prospects = model.random_prospects(u64(seed))
     nights = model.random_winds(u64(seed))
-    old_choices = old_plan.loudest_first(nights[0])
-    tonnes = Advice.new(prospects, old_choices, effort).recommended
-      .map(choices => model.tonnes_in_all(nights, choices) else panic("the plan breaks a rule"))
-    expect (tonnes else -1) >= (model.tonnes_in_all(nights, old_choices) else -1)
-    if (tonnes else -1) < (model.tonnes(nights[0], old_choices) else -1) { losses += 1 }
+    advice = advice_for(model.random_prospects(u64(seed)), effort)
+    tonnes = advice.recommended.map(
+      choices => model.tonnes_in_all(nights, choices) else panic("the plan breaks a rule")
+    )
+    expect (tonnes else -1) >= (model.tonnes_in_all(nights, advice.old_plan) else -1)
+    if (tonnes else -1) < (model.tonnes(nights[0], advice.old_plan) else -1) { losses += 1 }
   }
 
   expect losses > 0
 }
 
 test "each weather's own plan is the best there is for it, unless the search says otherwise" {
-  effort = each(Effort {}, Effort { lineups: 1, partial_plans: 1, moves: 0 })
+  effort = each(Effort {}, feeble)
   var misses = 0
   for seed in 0..300 {
     prospects = model.random_prospects(u64(seed))
-    advice = Advice.new(prospects, old_plan.loudest_first(prospects.forecast()), effort)
+    advice = advice_for(prospects, effort)
     var shown: List<List<Choice>> = [plan.usual_shift(prospects.forecast()), advice.old_plan]
     if advice.recommended is some(choices) { shown.push(choices) }
     expect advice.alone.size == prospects.weathers.size or not prospects.has_outlooks()
@@ -102,40 +99,31 @@ test "each weather's own plan is the best there is for it, unless the search say
 }
 
 test "a plan that was found for one weather is recommended if it's better and suits them all" {
-  feeble = Effort { lineups: 1, partial_plans: 1, moves: 0 }
   var rescues = 0
   for seed in 0..600 {
-    prospects = model.random_prospects(u64(seed))
     nights = model.random_winds(u64(seed))
-    old_choices = old_plan.loudest_first(nights[0])
-    advice = Advice.new(prospects, old_choices, feeble)
+    advice = advice_for(model.random_prospects(u64(seed)), feeble)
     tonnes = advice.recommended.map(choices => plan.production(nights[0], choices)) else -1
     for own in advice.alone {
       expect tonnes >= (model.tonnes_in_all(nights, own.choices else continue) else -1)
     }
 
-    if advice.recommended != best_for(nights, old_choices, feeble).choices { rescues += 1 }
+    if advice.recommended != best_for(nights, advice.old_plan, feeble).choices { rescues += 1 }
   }
 
   expect rescues > 0
 }
 
-fn expect_no_easy_gain(nights: [Night], best: List<Choice>?) {
-  choices = best else return
-  tonnes = model.tonnes_in_all(nights, choices) else panic("the plan breaks a rule")
-  for rival in model.easy_changes(nights[0], choices) {
-    expect (model.tonnes_in_all(nights, rival) else -1) <= tonnes
-  }
-}
-
 test "no easy change beats the recommendation or a weather's own plan, however feeble the search" {
-  feeble = Effort { lineups: 1, partial_plans: 1, moves: 0 }
   for seed in 0..600 {
     prospects = model.random_prospects(u64(seed))
-    advice = Advice.new(prospects, old_plan.loudest_first(prospects.forecast()), feeble)
-    expect_no_easy_gain(model.random_winds(u64(seed)), advice.recommended)
+    advice = advice_for(prospects, feeble)
+    if advice.recommended is some(choices) {
+      expect not model.has_easy_gain(model.random_winds(u64(seed)), choices)
+    }
+
     for at, own in advice.alone {
-      expect_no_easy_gain(prospects.weathers[at].nights, own.choices)
+      expect not model.has_easy_gain(prospects.weathers[at].nights, own.choices else continue)
     }
   }
 }

@@ -30,10 +30,7 @@ test "from any valid plan, changes end where none gains, with no machine running
     for at in 0..starts.size by 7 {
       choices = make_all(nights, starts[at])
       tonnes = model.tonnes_in_all(nights, choices) else panic("the plan breaks a rule")
-      for rival in model.easy_changes(nights[0], choices) {
-        expect (model.tonnes_in_all(nights, rival) else -1) <= tonnes
-      }
-
+      expect not model.has_easy_gain(nights, choices)
       if choices == starts[at] { continue }
       expect model.tonnes_in_all(nights, starts[at]) is some(before) and before < tonnes
       expect not model.has_spare(nights[0], choices)

@@ -3,7 +3,7 @@ import glue
 import server/scenarios { CommandResult, run_command, start_command }
 import ./cases
 import ./old_module { OldModule }
-import ./samples { small_site, small_site_with, with_outlooks }
+import ./samples { advice_for, small_site, small_site_with, with_outlooks }
 
 fn expect_result(source: Str, expected: CommandResult, args: Str = "site.json") {
   scenarios.run(main, autostart: false, files: [("site.json", source)], () => {
@@ -102,8 +102,7 @@ test "a damaged site is refused or planned, and never panics" {
       var source = copy small_site.bytes
       source[at] = byte
       mine = site.read(source) catch _ { continue }
-      prospects = Prospects.predict(mine)
-      advice = Advice.new(prospects, old_plan.loudest_first(prospects.forecast()))
+      advice = advice_for(Prospects.predict(mine))
       expect report.text(advice, workshop.roll_of(mine, [])).contains("Usual shift")
     }
   }

@@ -123,8 +123,16 @@ pub fn most_tonnes_in_all(nights: [Night]) -> Int? {
   every_plan(nights[0]).filter_map(choices => tonnes_in_all(nights, choices)).max()
 }
 
-// Every plan that the ticket calls an easy change to this one, whether it's valid or not.
-pub fn easy_changes(night: Night, choices: [Choice]) -> List<List<Choice>> {
+// Whether an easy change to a valid plan gives a valid plan that produces more.
+pub fn has_easy_gain(nights: [Night], choices: [Choice]) -> Bool {
+  before = tonnes_in_all(nights, choices) else panic("the plan breaks a rule")
+  easy_changes(nights[0], choices).any(rival => (tonnes_in_all(nights, rival) else -1) > before)
+}
+
+// Every plan, valid or not, in which one machine takes any of its modes and the rest stay as they
+// are. If it's a digger, its trucks may also all take their modes of one name, and those that have
+// none of that name park.
+fn easy_changes(night: Night, choices: [Choice]) -> List<List<Choice>> {
   names = Set.of(night.machines.flat_map(machine => machine.modes.map(mode => mode.name)))
   var rivals = List<List<Choice>>()
   for at, machine in night.machines {

@@ -1,7 +1,6 @@
 import ./model
 import ./night { Home, Machine, Mode }
-import ./old_plan
-import ./samples { only, small_site, small_site_under, small_site_with }
+import ./samples { advice_for, only, small_site, small_site_under, small_site_with }
 import ./search { Effort }
 import ./site
 
@@ -23,7 +22,7 @@ fn report_for(limits: [Level], must_run: Bool) -> Text {
     machines: [Machine { name: "Pump", role: :other(must_run), modes: [mode] }],
   }
 
-  text_of(Advice.new(only(night), old_plan.loudest_first(night)))
+  text_of(advice_for(only(night)))
 }
 
 fn homes_in(report: Str) -> Text {
@@ -51,7 +50,7 @@ test "a search that was cut short isn't reported as the best" {
   var cut_short = 0
   for seed in 0..200 {
     night = model.random_night(u64(seed))
-    advice = Advice.new(only(night), old_plan.loudest_first(night), Effort { partial_plans: 1 })
+    advice = advice_for(only(night), Effort { partial_plans: 1 })
     expect text_of(advice).contains("may exist") == not advice.is_exhaustive
     if not advice.is_exhaustive { cut_short += 1 }
   }
@@ -74,9 +73,8 @@ fn night_with_pumps(count: Int) -> Night {
 
 test "a search that found no plan says so, and whether it was cut short" {
   night = night_with_pumps(3)
-  old_choices = old_plan.loudest_first(night)
-  cut_short = text_of(Advice.new(only(night), old_choices, Effort { partial_plans: 1 }))
-  finished = text_of(Advice.new(only(night), old_choices))
+  cut_short = text_of(advice_for(only(night), Effort { partial_plans: 1 }))
+  finished = text_of(advice_for(only(night)))
   expect cut_short.lines()[0] == "No plan that meets every limit was found, though one may exist."
   expect finished.lines()[0]
     == "No plan meets every limit. The machines that must run are too loud."
@@ -89,8 +87,7 @@ test "an old plan that parks a machine that must run is shown as broken" {
 }
 
 fn report_under(outlooks: Str) -> Text {
-  prospects = Prospects.predict(site.read(small_site_under(outlooks)))
-  text_of(Advice.new(prospects, old_plan.loudest_first(prospects.forecast())))
+  text_of(advice_for(Prospects.predict(site.read(small_site_under(outlooks)))))
 }
 
 test "a home is counted once, at its highest level, and a tie goes to the earlier weather" {
@@ -117,14 +114,13 @@ test "a weather's own search says when it was cut short" {
     Winds { name: "frost", nights: [crowded] },
   ]
   prospects = Prospects { weathers }
-  old_choices = old_plan.loudest_first(roomy)
-  cut_short = text_of(Advice.new(prospects, old_choices, Effort { partial_plans: 1 }))
+  cut_short = text_of(advice_for(prospects, Effort { partial_plans: 1 }))
   expect cut_short.ends_with("""
     forecast         -0.8      -0.8  East          at least 1,500
     frost            -2.8      -2.8  East              none found
 
     """)
-  expect text_of(Advice.new(prospects, old_choices)).ends_with("""
+  expect text_of(advice_for(prospects)).ends_with("""
     forecast         -0.8      -0.8  East            1,500
     frost            -2.8      -2.8  East          no plan
 
@@ -135,10 +131,7 @@ fn report_without(source: Str, typed: [Text]) -> Text {
   mine = site.read(source)
   down = workshop.look_up(mine, typed)
   prospects = Prospects.predict(workshop.what_is_left(mine, down))
-  text(
-    Advice.new(prospects, old_plan.loudest_first(prospects.forecast())),
-    workshop.roll_of(mine, down),
-  )
+  text(advice_for(prospects), workshop.roll_of(mine, down))
 }
 
 test "a digger that's down is named on the second line, and its trucks keep their rows too" {

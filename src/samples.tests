@@ -1,6 +1,9 @@
 // Inputs that several modules' tests share.
+import ./advice { Advice }
 import ./night { Night }
+import ./old_plan
 import ./prospects { Prospects, Winds }
+import ./search { Effort }
 import ./site
 
 // A digger with two trucks, and a pump, 1 km west of a farm on a calm night.
@@ -64,4 +67,12 @@ pub fn with_outlooks(source: Str, outlooks: [Str]) -> Text {
 // A night with no outlooks.
 pub fn only(night: Night) -> Prospects {
   Prospects { weathers: [Winds { name: "forecast", nights: [night] }] }
+}
+
+// So little that the search often misses the best plan, even in a small mine.
+pub const feeble = Effort { lineups: 1, partial_plans: 1, moves: 0 }
+
+// The advice that main would give, which has the old module's own plan.
+pub fn advice_for(prospects: Prospects, effort: Effort = Effort {}) -> Advice {
+  Advice.new(prospects, old_plan.loudest_first(prospects.forecast()), effort)
 }

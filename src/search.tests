@@ -78,11 +78,7 @@ test "no machine runs for nothing, even if the search was cut short" {
   for seed in 0..600 {
     night = model.random_night(u64(seed))
     choices = best_plan(night, effort).choices else continue
-    for at, choice in choices {
-      var fewer = copy choices
-      fewer[at] = :parked
-      expect choice is :parked or model.tonnes(night, fewer) != model.tonnes(night, choices)
-    }
+    expect not model.has_spare(night, choices)
   }
 }
 
