@@ -20,8 +20,9 @@ const fine_fall = 0.9992
 // One thing that a machine can do. Each face has a number, and a parked machine has none.
 data Option { choice: Choice, face: Size?, tonnes: Int, shares: List<Int> }
 
-// A machine. Its leader is its digger if it's a truck, and otherwise itself. Parking comes last.
-data Member { options: List<Option>, leader: Size, trucks: List<Size>, trucks_needed: Int }
+// What one machine can do, with parking last. `leader` is that of its crew, and only a digger has
+// `trucks`.
+data MachineOptions { options: List<Option>, leader: Size, trucks: List<Size>, trucks_needed: Int }
 
 // One machine's change from one of its options to another.
 data Change { machine: Size, from: Size, to: Size }
@@ -35,26 +36,26 @@ data Draft { picks: List<Size>, tonnes: Int, loads: List<Int>, excess: Int = 0 }
 
 // Given a valid plan, returns that or a valid one that produces more.
 pub fn improve(night: Night, start: [Choice], max_moves: Int) -> List<Choice> {
-  members = members_of(night)
-  all_tonnes = F64(members.sum(member => member.options.map(each => each.tonnes).max() else 0))
-  move_count = min(moves_per_option * members.sum(member => member.options.size), max_moves)
+  machines = options_by_machine(night)
+  all_tonnes = F64(machines.sum(machine => machine.options.map(each => each.tonnes).max() else 0))
+  move_count = min(moves_per_option * machines.sum(machine => machine.options.size), max_moves)
   if all_tonnes == 0.0 { return copy start }
 
-  var rng = random.new(0), draft = Draft.new(night, members, start)
+  var rng = random.new(0), draft = Draft.new(night, machines, start)
   var best = copy start, most = draft.tonnes
-  var heat = first_heat * all_tonnes / F64(members.size), fine = all_tonnes / F64(whole)
+  var heat = first_heat * all_tonnes / F64(machines.size), fine = all_tonnes / F64(whole)
   cooling = (last_heat / first_heat).pow(1.0 / F64(move_count))
   var move = Move {}, scratch = copy draft.loads
   for _ in 0..move_count {
     move.changes.clear()
     move.gain = 0
-    for _ in 0..1 + rng.below(2) { draft.change_at_random(members, edit rng, edit move) }
+    for _ in 0..1 + rng.below(2) { draft.change_at_random(machines, edit rng, edit move) }
 
     slack = -heat * (1.0 - rng.float()).ln()
-    draft.keep_or_undo(members, move, fine, slack, edit scratch)
+    draft.keep_or_undo(machines, move, fine, slack, edit scratch)
     if draft.excess == 0 and draft.tonnes > most {
       most = draft.tonnes
-      best = List.filled_by(members.size, at => members[at].options[draft.picks[at]].choice)
+      best = List.filled_by(machines.size, at => machines[at].options[draft.picks[at]].choice)
     }
 
     heat *= cooling
@@ -69,10 +70,10 @@ pub fn improve(night: Night, start: [Choice], max_moves: Int) -> List<Choice> {
   best
 }
 
-fn members_of(night: Night) -> List<Member> {
-  var faces = Map<Text, Size>(), members = List<Member>()
+fn options_by_machine(night: Night) -> List<MachineOptions> {
+  var faces = Map<Text, Size>(), machines = List<MachineOptions>()
   for at, machine in night.machines {
-    var options = List<Option>(), trucks = List<Size>()
+    var options = List<Option>()
     for position, mode in machine.modes {
       face = faces.get_or_insert(mode.face, faces.size)
       shares = crews.shares_of(night, mode)
@@ -84,24 +85,20 @@ fn members_of(night: Night) -> List<Member> {
       options.push(Option { choice: :parked, face: none, tonnes: 0, shares: silence })
     }
 
-    for truck, other in night.machines {
-      if other.role == :truck(at) { trucks.push(truck) }
-    }
-
     leader = if machine.role is :truck(digger) { digger } else { at }
     trucks_needed = if machine.role is :digger(needed) { needed } else { 0 }
-    members.push(Member { options, leader, trucks, trucks_needed })
+    machines.push(MachineOptions { options, leader, trucks: night.trucks_of(at), trucks_needed })
   }
 
-  members
+  machines
 }
 
-fn Draft.new(night: Night, members: [Member], choices: [Choice]) -> Draft {
+fn Draft.new(night: Night, machines: [MachineOptions], choices: [Choice]) -> Draft {
   var picks = List<Size>(), loads = List.filled(night.homes.size, 0)
-  for at, member in members {
-    pick = member.options.find_where(each => each.choice == choices[at]) else panic("it's valid")
+  for at, machine in machines {
+    pick = machine.options.find_where(each => each.choice == choices[at]) else panic("it's valid")
     picks.push(pick)
-    for home, share in member.options[pick].shares { loads[home] += share }
+    for home, share in machine.options[pick].shares { loads[home] += share }
   }
 
   Draft { picks, tonnes: plan.production(night, choices), loads }
@@ -109,23 +106,23 @@ fn Draft.new(night: Night, members: [Member], choices: [Choice]) -> Draft {
 
 // Changes one machine. If that takes a digger to another face, or parks it, its trucks follow. They
 // take much the same place in their lists of modes, which tends to be the same road and speed.
-fn Draft.change_at_random(edit self, members: [Member], edit rng: Rng, edit move: Move) {
-  machine = rng.below(members.size)
-  member = members[machine]
-  from = @picks[machine]
-  to = rng.below(member.options.size)
-  move.gain -= @output_of(members, member.leader)
-  @change(machine, to, edit move)
+fn Draft.change_at_random(edit self, machines: [MachineOptions], edit rng: Rng, edit move: Move) {
+  at = rng.below(machines.size)
+  machine = machines[at]
+  from = @picks[at]
+  to = rng.below(machine.options.size)
+  move.gain -= @output_of(machines, machine.leader)
+  @change(at, to, edit move)
 
-  face = member.options[to].face
-  if face != member.options[from].face {
+  face = machine.options[to].face
+  if face != machine.options[from].face {
     percent = rng.below(100)
-    for truck in member.trucks {
-      @change(truck, members[truck].option_at(face, percent), edit move)
+    for truck in machine.trucks {
+      @change(truck, machines[truck].option_at(face, percent), edit move)
     }
   }
 
-  move.gain += @output_of(members, member.leader)
+  move.gain += @output_of(machines, machine.leader)
 }
 
 fn Draft.change(edit self, machine: Size, to: Size, edit move: Move) {
@@ -133,7 +130,7 @@ fn Draft.change(edit self, machine: Size, to: Size, edit move: Move) {
 }
 
 // Returns the option that's this far through a truck's options at the face, or else parks it.
-fn Member.option_at(self, face: Size?, percent: Int) -> Size {
+fn MachineOptions.option_at(self, face: Size?, percent: Int) -> Size {
   var skips = @options.count(option => option.face == face) * percent / 100
   for at, option in @options {
     if option.face != face { continue }
@@ -148,7 +145,7 @@ fn Member.option_at(self, face: Size?, percent: Int) -> Size {
 // with the fine counted.
 fn Draft.keep_or_undo(
   edit self,
-  members: [Member],
+  machines: [MachineOptions],
   move: Move,
   fine: F64,
   slack: F64,
@@ -159,7 +156,7 @@ fn Draft.keep_or_undo(
   if affordable >= 0.0 {
     scratch.copy_from(@loads)
     for change in move.changes {
-      options = members[change.machine].options
+      options = machines[change.machine].options
       shift(edit scratch, options[change.from].shares, options[change.to].shares)
     }
 
@@ -175,20 +172,20 @@ fn Draft.keep_or_undo(
   for change in reverse move.changes { @picks[change.machine] = change.from }
 }
 
-fn Draft.output_of(self, members: [Member], leader: Size) -> Int {
-  member = members[leader]
-  own = member.options[@picks[leader]]
-  if member.trucks_needed == 0 { return own.tonnes }
+fn Draft.output_of(self, machines: [MachineOptions], leader: Size) -> Int {
+  machine = machines[leader]
+  own = machine.options[@picks[leader]]
+  if machine.trucks_needed == 0 { return own.tonnes }
 
   var serving = 0, hauled = 0
-  for truck in member.trucks {
-    hauling = members[truck].options[@picks[truck]]
+  for truck in machine.trucks {
+    hauling = machines[truck].options[@picks[truck]]
     if hauling.face != own.face { continue }
     serving += 1
     hauled += hauling.tonnes
   }
 
-  if serving < member.trucks_needed { 0 } else { min(own.tonnes, hauled) }
+  if serving < machine.trucks_needed { 0 } else { min(own.tonnes, hauled) }
 }
 
 simd fn shift(edit loads: [Int], from: [Int], to: [Int]) {

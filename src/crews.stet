@@ -21,8 +21,7 @@ pub data Crew {
   is_thinned: Bool = false,  // whether lineups that might be useful were left out
 }
 
-// A list of more than `max_lineups` is thinned to `sample_size`. Once that has happened anywhere,
-// no better plan can be ruled out, so there's no reason to keep longer lists than that.
+// A list of more than `max_lineups` is thinned to `sample_size`. The whole mine shares one Quota.
 data Quota { max_lineups: Int, sample_size: Int }
 
 // Samples are sized so that about this many pairs of lineups are compared in the whole mine.
@@ -133,11 +132,7 @@ fn digging_crew(night: Night, digger: Size, trucks_needed: Int, edit quota: Quot
   claim result.leader() == digger and not result.lineups.is_empty()
   claim result.is_thinned or is_complete(result.lineups, night, digger)
 
-  var trucks = List<Size>()
-  for at, machine in night.machines {
-    if machine.role == :truck(digger) { trucks.push(at) }
-  }
-
+  trucks = night.trucks_of(digger)
   var finished: List<Lineup> = [all_parked(night, 1 + trucks.size)], is_thinned = false
   for position in 0..night.machines[digger].modes.size {
     invariant is_thinned
@@ -158,7 +153,8 @@ fn digging_crew(night: Night, digger: Size, trucks_needed: Int, edit quota: Quot
   Crew { machines, lineups: worth_keeping(finished), is_thinned }
 }
 
-// Returns the lineups for one of a digger's modes, and whether they were thinned.
+// Returns the lineups for one of a digger's modes, and whether they were thinned. Thinning them
+// lowers the quota.
 fn lineups_in_mode(
   night: Night,
   digger: Size,
@@ -193,8 +189,11 @@ fn lineups_in_mode(
 
     if lineups.size > quota.max_lineups {
       lineups = sample(lineups, quota.sample_size, spares_of(night, digging, trucks[done + 1..]))
-      quota.max_lineups = quota.sample_size
       is_thinned = true
+
+      // No better plan can be ruled out now, so long lists aren't worth their time. This lowers the
+      // quota for the rest of this crew, and for every later crew too.
+      quota.max_lineups = quota.sample_size
     }
   }
 

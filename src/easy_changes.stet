@@ -178,8 +178,8 @@ fn ways_for_trucks(night: Night, current: [Choice], digger: Size) -> List<List<C
 fn names_of_truck_modes(night: Night, digger: Size) -> List<Text> {
   claim has_truck_modes(result, night, digger)
 
-  trucks = night.machines.filter(machine => machine.role == :truck(digger))
-  Set.of(trucks.flat_map(truck => truck.modes.map(mode => mode.name))).into_list()
+  trucks = night.trucks_of(digger)
+  Set.of(trucks.flat_map(truck => night.machines[truck].modes.map(mode => mode.name))).into_list()
 }
 
 fn with_trucks_in(

@@ -9,7 +9,8 @@ pub data Home { name: Text, limit: Level }
 // `levels` is in the order of the homes. A digger and a truck work together if they share a `face`.
 pub data Mode { name: Text, face: Text, tonnes: Tonnes, levels: List<Level> }
 
-// A truck holds its digger's position in the list of machines.
+// A truck holds its digger's position in the list of machines. A crew is a digger with its trucks,
+// or a machine that works alone, and its leader is the machine in it that isn't a truck.
 pub type Role = digger(trucks_needed: TruckCount) | truck(digger: Size) | other(must_run: Bool)
 
 // The first mode is the usual one.
@@ -21,6 +22,18 @@ pub data Night { homes: List<Home>, machines: List<Machine> }
   }
 
 pub fn Machine.must_run(self) -> Bool { @role == :other(true) }
+
+// The positions of a digger's trucks, in order. Any other machine has none.
+pub fn Night.trucks_of(self, digger: Size) -> List<Size> {
+  claim every at in 0..@machines.size { result.has(at) == (@machines[at].role == :truck(digger)) }
+
+  var trucks = List<Size>()
+  for at, machine in @machines {
+    if machine.role == :truck(digger) { trucks.push(at) }
+  }
+
+  trucks
+}
 
 // Whether only the predicted levels differ.
 pub fn Night.is_same_mine(self, other: Night) -> Bool {

@@ -52,3 +52,8 @@ test "a prediction that leaves out a home is refused" {
   OldModule.predict.answer_next([])
   expect forecast_of(small_site) fails old_module.Failed { .. }
 }
+
+test "only a digger has trucks" {
+  night = forecast_of(small_site)
+  expect List.filled_by(night.machines.size, at => night.trucks_of(at)) == [[1, 2], [], [], []]
+}
