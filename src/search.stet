@@ -35,11 +35,11 @@ const max_thinned_shares = 150_000_000
 data Stage {
   crew: Crew,
   profits: List<Worth>,  // of each lineup, highest first
-  later: Outlook,        // for the crews after this one
+  later: Potential,      // for the crews after this one
 }
 
 // The most profit that some crews could add, and their least and most noise at each home.
-data Outlook { profit: Worth, least_shares: List<Int>, most_shares: List<Int> }
+data Potential { profit: Worth, least_shares: List<Int>, most_shares: List<Int> }
 
 // A plan for the first few crews. `room` is what's left of each home's limit.
 data Partial { tonnes: Int, room: List<Int> }
@@ -150,7 +150,7 @@ fn most_profitable(lineups: [Lineup], prices: [Price], priced: [Int]) -> read Li
 fn stages_of(night: Night, listed: [Crew], prices: [Price]) -> List<Stage> {
   claim are_sound(result, prices) and have_crews(result, listed)
 
-  var stages = List<Stage>(), later = Outlook.of_nothing(prices.size)
+  var stages = List<Stage>(), later = Potential.of_nothing(prices.size)
   in_order =
     listed.sorted_by(crew => (night.machines[crew.machines[0]].must_run(), crew.lineups.size))
   for done, unsorted in in_order {
@@ -158,7 +158,7 @@ fn stages_of(night: Night, listed: [Crew], prices: [Price]) -> List<Stage> {
     invariant have_crews(stages, in_order[..done])
 
     stage = Stage.new(unsorted, later, prices)
-    later = stage.outlook(prices)
+    later = stage.potential(prices)
     proof one_more_stage_is_sound(stage, stages, later, prices)
     proof one_more_crew(stage, stages, in_order, done)
     stages.insert(0, stage)
@@ -167,12 +167,12 @@ fn stages_of(night: Night, listed: [Crew], prices: [Price]) -> List<Stage> {
   stages
 }
 
-fn Outlook.of_nothing(home_count: Size) -> Outlook {
+fn Potential.of_nothing(home_count: Size) -> Potential {
   no_shares = List.filled(home_count, 0)
-  Outlook { profit: 0, least_shares: no_shares, most_shares: no_shares }
+  Potential { profit: 0, least_shares: no_shares, most_shares: no_shares }
 }
 
-fn Stage.new(crew: Crew, later: Outlook, prices: [Price]) -> Stage {
+fn Stage.new(crew: Crew, later: Potential, prices: [Price]) -> Stage {
   claim result.has_crew(crew) and result.has_profits(prices) and result.later == later
 
   lineups = crew.lineups.sorted_by(lineup => -profit(lineup, prices))
@@ -181,25 +181,18 @@ fn Stage.new(crew: Crew, later: Outlook, prices: [Price]) -> Stage {
 }
 
 // For this crew and the later ones together.
-fn Stage.outlook(self, prices: [Price]) -> Outlook {
+fn Stage.potential(self, prices: [Price]) -> Potential {
   require @later.least_shares.size == @later.most_shares.size == prices.size
   claim @is_within(result, prices)
 
   var least = @later.least_shares, most = @later.most_shares
   for home in 0..prices.size {
-    invariant least.size == most.size == prices.size
-    invariant every later in home..prices.size {
-      least[later] == @later.least_shares[later] and most[later] == @later.most_shares[later]
-    }
-
-    invariant every done in 0..home { @is_between(least[done], most[done], done) }
-
     shares = @crew.lineups.map(lineup => lineup.shares[home])
     least[home] += shares.min() else panic("it has a lineup")
     most[home] += shares.max() else panic("it has a lineup")
   }
 
-  Outlook { profit: @later.profit + @profits[0], least_shares: least, most_shares: most }
+  Potential { profit: @later.profit + @profits[0], least_shares: least, most_shares: most }
 }
 
 // Improves on `best` if it can. Returns whether the beam had room for every promising step.

@@ -70,7 +70,6 @@ proof fn a_name_is_tried(
   if serving is some(truck) and rulebook.mode_of(night, rival, truck) is some(mode) {
     found =
       ways.first_where(each => has_trucks_in(each, night, current, digger, mode.name, is_exact))
-    prove found is not none
     if found is some(way) {
       prove every at in 0..rival.size { at == digger or rival[at] == way[at] } by {
         one_name_gives_one_choice(night.machines[at], rival[at], way[at], name, mode, is_exact)

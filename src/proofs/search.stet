@@ -32,7 +32,7 @@ spec fn Best.is_real(self, night: Night) -> Bool {
   @tonnes == if @choices is some(choices) { rulebook.production(night, choices) } else { -1 }
 }
 
-// First, an outlook is never too gloomy.
+// First, a potential is never too gloomy.
 
 spec fn cost(shares: [Int], prices: [Price]) -> Int {
   range_list(0, prices.size).sum(home => (prices.get(home) else 0) * at_home(shares, home))
@@ -42,23 +42,23 @@ spec fn exact_profit(lineup: Lineup, prices: [Price]) -> Int {
   lineup.tonnes * tonne - cost(lineup.shares, prices)
 }
 
-spec fn Outlook.worth_at(self, room: [Int], prices: [Price], home: Int) -> Int {
+spec fn Potential.worth_at(self, room: [Int], prices: [Price], home: Int) -> Int {
   (prices.get(home) else 0) * min(at_home(room, home), at_home(@most_shares, home))
 }
 
-spec fn Outlook.room_worth(self, room: [Int], prices: [Price]) -> Int {
+spec fn Potential.room_worth(self, room: [Int], prices: [Price]) -> Int {
   range_list(0, prices.size).sum(home => @worth_at(room, prices, home))
 }
 
-spec fn Outlook.fits_in(self, room: [Int], prices: [Price]) -> Bool {
+spec fn Potential.fits_in(self, room: [Int], prices: [Price]) -> Bool {
   every home in 0..prices.size { at_home(@least_shares, home) <= at_home(room, home) }
 }
 
-spec fn Outlook.allows(self, goal: Goal, prices: [Price]) -> Bool {
+spec fn Potential.allows(self, goal: Goal, prices: [Price]) -> Bool {
   @fits_in(goal.room, prices) and goal.tonnes * tonne <= @profit + @room_worth(goal.room, prices)
 }
 
-spec fn Outlook.is_sound(self, stages: [Stage], prices: [Price]) -> Bool {
+spec fn Potential.is_sound(self, stages: [Stage], prices: [Price]) -> Bool {
   @least_shares.size == @most_shares.size == prices.size and every goal: Goal {
     if goal.room.size == prices.size and can_reach(stages, goal) { @allows(goal, prices) }
   }
@@ -85,55 +85,60 @@ spec fn Stage.is_between(self, least: Int, most: Int, home: Int) -> Bool {
   }
 }
 
-spec fn Stage.is_within(self, outlook: Outlook, prices: [Price]) -> Bool {
+spec fn Stage.is_within(self, potential: Potential, prices: [Price]) -> Bool {
   @profits.size > 0
-    and outlook.profit == @later.profit + @profits[0]
-    and outlook.least_shares.size == outlook.most_shares.size == prices.size
+    and potential.profit == @later.profit + @profits[0]
+    and potential.least_shares.size == potential.most_shares.size == prices.size
     and every home in 0..prices.size {
-      @is_between(outlook.least_shares[home], outlook.most_shares[home], home)
+      @is_between(potential.least_shares[home], potential.most_shares[home], home)
     }
 }
 
 proof fn one_more_lineup_is_allowed(
   stage: Stage,
   at: Size,
-  outlook: Outlook,
+  potential: Potential,
   goal: Goal,
   prices: [Price],
 ) {
-  require stage.has_profits(prices), stage.is_within(outlook, prices)
+  require stage.has_profits(prices), stage.is_within(potential, prices)
   require at < stage.crew.lineups.size, goal.room.size == prices.size
 
   spec lineup = stage.crew.lineups[at]
 
   require stage.later.allows(goal.after(lineup), prices)
 
-  claim outlook.allows(goal, prices)
+  claim potential.allows(goal, prices)
 
   left = room_after(goal.room, lineup)
   prove every home in 0..prices.size {
     stage.later.worth_at(left, prices, home)
         + (prices.get(home) else 0) * at_home(lineup.shares, home)
-      <= outlook.worth_at(goal.room, prices, home)
+      <= potential.worth_at(goal.room, prices, home)
   }
 
   prove stage.later.room_worth(left, prices) + cost(lineup.shares, prices)
-    <= outlook.room_worth(goal.room, prices)
+    <= potential.room_worth(goal.room, prices)
 }
 
-proof fn one_more_stage_is_sound(stage: Stage, stages: [Stage], outlook: Outlook, prices: [Price]) {
+proof fn one_more_stage_is_sound(
+  stage: Stage,
+  stages: [Stage],
+  potential: Potential,
+  prices: [Price],
+) {
   require are_sound(stages, prices), stage.later.is_sound(stages, prices)
-  require stage.has_profits(prices), stage.is_within(outlook, prices)
+  require stage.has_profits(prices), stage.is_within(potential, prices)
   claim are_sound([stage] + stages, prices)
-  claim outlook.is_sound([stage] + stages, prices)
+  claim potential.is_sound([stage] + stages, prices)
 
   prove every goal: Goal {
     if goal.room.size == prices.size and can_reach([stage] + stages, goal) {
-      outlook.allows(goal, prices)
+      potential.allows(goal, prices)
     }
   } by {
     if stage.crew.lineups.find_where(lineup => can_reach(stages, goal.after(lineup))) is some(at) {
-      one_more_lineup_is_allowed(stage, at, outlook, goal, prices)
+      one_more_lineup_is_allowed(stage, at, potential, goal, prices)
     }
   }
 }
@@ -262,7 +267,7 @@ proof fn a_winner_moves_on(
   left = goal.left_by(beam[from])
   lineups = stages[0].crew.lineups
 
-  // The outlook allows for the rest of the winning plan, so its next step is promising and is
+  // The potential allows for the rest of the winning plan, so its next step is promising and is
   // taken.
   if lineups.find_where(lineup => can_reach(stages[1..], left.after(lineup))) is some(at) {
     prove stages[0].later.allows(left.after(lineups[at]), prices)
