@@ -9,6 +9,7 @@ part proofs/search
 import ./crews { Crew, Lineup }
 import ./night { Night }
 import ./plan { Choice }
+import ./pricing { Prices, Worth, tonne, worth_of }
 import ./rulebook
 import ./sound { whole }
 
@@ -17,17 +18,6 @@ pub data Effort { lineups: Int = 1000, partial_plans: Int = 500_000, moves: Int 
 
 // If `is_exhaustive`, no valid plan produces more, and with no `choices` there's no valid plan.
 pub data Outcome { choices: List<Choice>?, is_exhaustive: Bool }
-
-// An amount of production, in tiny parts of a tonne. These are whole numbers, so that no rounding
-// error can rule out a better plan.
-type Worth = i128
-const tonne = 1_000_000_000_000_000_000
-
-// What one share of a home's limit is worth.
-type Price = Int where it >= 0
-
-// About how many shares a round of pricing may look at, on average.
-const shares_per_round = 10_000_000
 
 // The most shares that the beam's partial plans may have in all, if a crew was thinned.
 const max_thinned_shares = 150_000_000
@@ -58,12 +48,12 @@ pub fn best_plan(night: Night, effort: Effort = Effort {}) -> Outcome {
     return Outcome { choices: none, is_exhaustive: true }  // A machine that must run is too loud.
   }
 
-  prices = noise_prices(listed, night.homes.size)
+  prices = pricing.noise_prices(listed, night.homes.size)
   stages = stages_of(night, listed, prices)
   proof if not is_thinned { every_valid_plan_can_be_reached(night, listed, stages) }
 
   // With a thinned crew, no width rules out a better plan, so the widest isn't worth much time.
-  affordable = max_thinned_shares.ceil_div(max(prices.size, 1))
+  affordable = max_thinned_shares.ceil_div(max(prices.by_home.size, 1))
   plan_count = if is_thinned { min(effort.partial_plans, affordable) } else { effort.partial_plans }
   max_width = plan_count.ceil_div(max(stages.size, 1))
   var best = Best {}, width = 1
@@ -79,78 +69,13 @@ pub fn best_plan(night: Night, effort: Effort = Effort {}) -> Outcome {
   }
 }
 
-fn worth_of(tonnes: Int) -> Worth { i128(tonnes) * tonne }
-
-fn price_of(shares: [Int], prices: [Price]) -> Worth {
-  require shares.size == prices.size
-  claim result == cost(shares, prices)
-
-  var total: Worth = 0
-  for home, share in shares { total += i128(prices[home]) * share }
-  total
-}
-
-fn profit(lineup: Lineup, prices: [Price]) -> Worth {
-  worth_of(lineup.tonnes) - price_of(lineup.shares, prices)
-}
-
-// Lets each crew pick its most profitable lineup, raises the price at the homes that are then over
-// their limits, lowers it at the others, and repeats with smaller and smaller changes.
-fn noise_prices(listed: [Crew], home_count: Int) -> List<Price> {
-  claim result.size == home_count
-
-  most_tonnes = listed.sum(crew => crew.lineups.map(lineup => lineup.tonnes).max() else 0)
-  var prices = List.filled(home_count, Price(0))
-  var change = 0.1 * F64(most_tonnes) * F64(tonne / whole)
-
-  // In a very large mine, most rounds only choose among the lineups that have been picked before.
-  stride = 1 + listed.sum(crew => crew.lineups.size) * home_count / shares_per_round
-  var picked = List.filled(listed.size, List<Lineup>())
-  for round in 0..500 {
-    var excess = List.filled(home_count, -F64(whole))
-    priced = List.filled_by(home_count, home => home).filter(home => prices[home] > 0)
-    for at, crew in listed {
-      lineups = if round % stride == 0 { crew.lineups[..] } else { picked[at][..] }
-      lineup = most_profitable(lineups, prices, priced)
-      for home, share in lineup.shares { excess[home] += F64(share) }
-      if stride > 1 { picked[at].push_unique(lineup) }
-    }
-
-    for home, price in prices {
-      if price == 0 { excess[home] = max(excess[home], 0.0) }
-    }
-
-    length = excess.sum(over => over * over).sqrt()
-    if length == 0.0 { break }
-    for home, over in excess {
-      rise = (change * over / length).round().to_int() else panic("a change in price fits an Int")
-      prices[home] = max(prices[home] + rise, 0)
-    }
-
-    change *= 0.98
-  }
-
-  prices
-}
-
-// `priced` lists the homes whose prices aren't zero, which are few.
-fn most_profitable(lineups: [Lineup], prices: [Price], priced: [Int]) -> read Lineup {
-  best = lineups.find_max_by(lineup => {
-    var left = worth_of(lineup.tonnes)
-    for home in priced { left -= i128(prices[home]) * lineup.shares[home] }
-    left
-  })
-
-  lineups[best else panic("it has a lineup")]
-}
-
 // The machines that must run go first. Any partial plan that has them can be finished by parking
 // the rest, so the beam can't fill up with dead ends. Then come the crews with the most lineups,
 // which leaves the small ones to fill the gaps.
-fn stages_of(night: Night, listed: [Crew], prices: [Price]) -> List<Stage> {
+fn stages_of(night: Night, listed: [Crew], prices: Prices) -> List<Stage> {
   claim are_sound(result, prices) and have_crews(result, listed)
 
-  var stages = List<Stage>(), later = Potential.of_nothing(prices.size)
+  var stages = List<Stage>(), later = Potential.of_nothing(prices.by_home.size)
   in_order =
     listed.sorted_by(crew => (night.machines[crew.machines[0]].must_run(), crew.lineups.size))
   for done, unsorted in in_order {
@@ -172,21 +97,21 @@ fn Potential.of_nothing(home_count: Size) -> Potential {
   Potential { profit: 0, least_shares: no_shares, most_shares: no_shares }
 }
 
-fn Stage.new(crew: Crew, later: Potential, prices: [Price]) -> Stage {
+fn Stage.new(crew: Crew, later: Potential, prices: Prices) -> Stage {
   claim result.has_crew(crew) and result.has_profits(prices) and result.later == later
 
-  lineups = crew.lineups.sorted_by(lineup => -profit(lineup, prices))
-  profits = lineups.map(lineup => profit(lineup, prices))
+  lineups = crew.lineups.sorted_by(lineup => -prices.profit_of(lineup))
+  profits = lineups.map(lineup => prices.profit_of(lineup))
   Stage { crew: Crew { ..crew, lineups }, profits, later }
 }
 
 // For this crew and the later ones together.
-fn Stage.potential(self, prices: [Price]) -> Potential {
-  require @later.least_shares.size == @later.most_shares.size == prices.size
+fn Stage.potential(self, prices: Prices) -> Potential {
+  require @later.least_shares.size == @later.most_shares.size == prices.by_home.size
   claim @is_within(result, prices)
 
   var least = @later.least_shares, most = @later.most_shares
-  for home in 0..prices.size {
+  for home in 0..prices.by_home.size {
     shares = @crew.lineups.map(lineup => lineup.shares[home])
     least[home] += shares.min() else panic("it has a lineup")
     most[home] += shares.max() else panic("it has a lineup")
@@ -196,26 +121,20 @@ fn Stage.potential(self, prices: [Price]) -> Potential {
 }
 
 // Improves on `best` if it can. Returns whether the beam had room for every promising step.
-fn beam_search(
-  night: Night,
-  stages: [Stage],
-  prices: [Price],
-  width: Int,
-  edit best: Best,
-) -> Bool {
+fn beam_search(night: Night, stages: [Stage], prices: Prices, width: Int, edit best: Best) -> Bool {
   proved require are_sound(stages, prices) and best.is_real(night)
   claim best.is_real(night)
   claim every goal: Goal {
-    if result and goal.is_whole(prices.size) and can_reach(stages, goal) {
+    if result and goal.is_whole(prices.by_home.size) and can_reach(stages, goal) {
       goal.tonnes <= best.tonnes
     }
   }
 
-  var beam: List<Partial> = [Partial { tonnes: 0, room: List.filled(prices.size, whole) }]
+  var beam: List<Partial> = [Partial { tonnes: 0, room: List.filled(prices.by_home.size, whole) }]
   var history = List<List<Step>>(), saw_all = true
   for done, stage in stages {
     invariant if saw_all {
-      holds_every_winner(beam, stages, done, prices.size, best.tonnes)
+      holds_every_winner(beam, stages, done, prices.by_home.size, best.tonnes)
     }
 
     // A better plan has at least one more tonne.
@@ -271,7 +190,7 @@ fn Partial.after(self, lineup: Lineup) -> Partial {
 fn Stage.best_steps(
   self,
   beam: [Partial],
-  prices: [Price],
+  prices: Prices,
   width: Int,
   floor: Worth,
 ) -> (List<Step>, Bool) {
@@ -284,7 +203,7 @@ fn Stage.best_steps(
       cutoff == floor and @has_promising_steps(steps.items(), beam[..from], prices, floor)
     }
 
-    worth = worth_of(partial.tonnes) + price_of(partial.room, prices) + @later.profit
+    worth = worth_of(partial.tonnes) + prices.cost_of(partial.room) + @later.profit
     for at, lineup in @crew.lineups {
       invariant if were_all_kept {
         cutoff == floor and @has_promising_steps(steps.items(), beam[..from], prices, floor)
@@ -317,8 +236,8 @@ fn is_lower(a: Step, b: Step) -> Bool { a.ceiling < b.ceiling }
 
 // The most that a whole plan could produce after this step, or none if it would break a limit. Room
 // that the later crews can't use up is worth nothing.
-fn Stage.ceiling(self, partial: Partial, lineup: Lineup, prices: [Price]) -> Worth? {
-  require lineup.shares.size == prices.size
+fn Stage.ceiling(self, partial: Partial, lineup: Lineup, prices: Prices) -> Worth? {
+  require lineup.shares.size == prices.by_home.size
   claim if @leaves_room(partial, lineup, prices) {
     result is some(ceiling) and ceiling == @exact_ceiling(partial, lineup, prices)
   }
@@ -333,8 +252,8 @@ fn Stage.ceiling(self, partial: Partial, lineup: Lineup, prices: [Price]) -> Wor
 
     room = partial.room[home] - share
     if room < @later.least_shares[home] { return none }
-    if prices[home] == 0 { continue }  // Most are, and this is quicker than a wide product.
-    total += i128(prices[home]) * min(room, @later.most_shares[home])
+    if prices.by_home[home] == 0 { continue }  // Most are, and this is quicker than a wide product.
+    total += i128(prices.by_home[home]) * min(room, @later.most_shares[home])
   }
 
   total

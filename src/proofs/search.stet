@@ -34,45 +34,37 @@ spec fn Best.is_real(self, night: Night) -> Bool {
 
 // First, a potential is never too gloomy.
 
-spec fn cost(shares: [Int], prices: [Price]) -> Int {
-  range_list(0, prices.size).sum(home => (prices.get(home) else 0) * at_home(shares, home))
+spec fn Potential.worth_at(self, room: [Int], prices: Prices, home: Int) -> Int {
+  prices.at(home) * min(at_home(room, home), at_home(@most_shares, home))
 }
 
-spec fn exact_profit(lineup: Lineup, prices: [Price]) -> Int {
-  lineup.tonnes * tonne - cost(lineup.shares, prices)
+spec fn Potential.room_worth(self, room: [Int], prices: Prices) -> Int {
+  range_list(0, prices.by_home.size).sum(home => @worth_at(room, prices, home))
 }
 
-spec fn Potential.worth_at(self, room: [Int], prices: [Price], home: Int) -> Int {
-  (prices.get(home) else 0) * min(at_home(room, home), at_home(@most_shares, home))
+spec fn Potential.fits_in(self, room: [Int], prices: Prices) -> Bool {
+  every home in 0..prices.by_home.size { at_home(@least_shares, home) <= at_home(room, home) }
 }
 
-spec fn Potential.room_worth(self, room: [Int], prices: [Price]) -> Int {
-  range_list(0, prices.size).sum(home => @worth_at(room, prices, home))
-}
-
-spec fn Potential.fits_in(self, room: [Int], prices: [Price]) -> Bool {
-  every home in 0..prices.size { at_home(@least_shares, home) <= at_home(room, home) }
-}
-
-spec fn Potential.allows(self, goal: Goal, prices: [Price]) -> Bool {
+spec fn Potential.allows(self, goal: Goal, prices: Prices) -> Bool {
   @fits_in(goal.room, prices) and goal.tonnes * tonne <= @profit + @room_worth(goal.room, prices)
 }
 
-spec fn Potential.is_sound(self, stages: [Stage], prices: [Price]) -> Bool {
-  @least_shares.size == @most_shares.size == prices.size and every goal: Goal {
-    if goal.room.size == prices.size and can_reach(stages, goal) { @allows(goal, prices) }
+spec fn Potential.is_sound(self, stages: [Stage], prices: Prices) -> Bool {
+  @least_shares.size == @most_shares.size == prices.by_home.size and every goal: Goal {
+    if goal.room.size == prices.by_home.size and can_reach(stages, goal) { @allows(goal, prices) }
   }
 }
 
-spec fn Stage.has_profits(self, prices: [Price]) -> Bool {
+spec fn Stage.has_profits(self, prices: Prices) -> Bool {
   @profits.size == @crew.lineups.size
-    and every at, lineup in @crew.lineups { @profits[at] == exact_profit(lineup, prices) }
+    and every at, lineup in @crew.lineups { @profits[at] == prices.exact_profit(lineup) }
     and every later in 0..@profits.size {
       every at in 0..later { @profits[later] <= @profits[at] }
     }
 }
 
-spec fn are_sound(stages: [Stage], prices: [Price]) -> Bool {
+spec fn are_sound(stages: [Stage], prices: Prices) -> Bool {
   every at, stage in stages {
     stage.has_profits(prices) and stage.later.is_sound(stages[at + 1..], prices)
   }
@@ -85,11 +77,11 @@ spec fn Stage.is_between(self, least: Int, most: Int, home: Int) -> Bool {
   }
 }
 
-spec fn Stage.is_within(self, potential: Potential, prices: [Price]) -> Bool {
+spec fn Stage.is_within(self, potential: Potential, prices: Prices) -> Bool {
   @profits.size > 0
     and potential.profit == @later.profit + @profits[0]
-    and potential.least_shares.size == potential.most_shares.size == prices.size
-    and every home in 0..prices.size {
+    and potential.least_shares.size == potential.most_shares.size == prices.by_home.size
+    and every home in 0..prices.by_home.size {
       @is_between(potential.least_shares[home], potential.most_shares[home], home)
     }
 }
@@ -99,10 +91,10 @@ proof fn one_more_lineup_is_allowed(
   at: Size,
   potential: Potential,
   goal: Goal,
-  prices: [Price],
+  prices: Prices,
 ) {
   require stage.has_profits(prices), stage.is_within(potential, prices)
-  require at < stage.crew.lineups.size, goal.room.size == prices.size
+  require at < stage.crew.lineups.size, goal.room.size == prices.by_home.size
 
   spec lineup = stage.crew.lineups[at]
 
@@ -111,13 +103,12 @@ proof fn one_more_lineup_is_allowed(
   claim potential.allows(goal, prices)
 
   left = room_after(goal.room, lineup)
-  prove every home in 0..prices.size {
-    stage.later.worth_at(left, prices, home)
-        + (prices.get(home) else 0) * at_home(lineup.shares, home)
+  prove every home in 0..prices.by_home.size {
+    stage.later.worth_at(left, prices, home) + prices.at(home) * at_home(lineup.shares, home)
       <= potential.worth_at(goal.room, prices, home)
   }
 
-  prove stage.later.room_worth(left, prices) + cost(lineup.shares, prices)
+  prove stage.later.room_worth(left, prices) + prices.exact_cost(lineup.shares)
     <= potential.room_worth(goal.room, prices)
 }
 
@@ -125,7 +116,7 @@ proof fn one_more_stage_is_sound(
   stage: Stage,
   stages: [Stage],
   potential: Potential,
-  prices: [Price],
+  prices: Prices,
 ) {
   require are_sound(stages, prices), stage.later.is_sound(stages, prices)
   require stage.has_profits(prices), stage.is_within(potential, prices)
@@ -133,7 +124,7 @@ proof fn one_more_stage_is_sound(
   claim potential.is_sound([stage] + stages, prices)
 
   prove every goal: Goal {
-    if goal.room.size == prices.size and can_reach([stage] + stages, goal) {
+    if goal.room.size == prices.by_home.size and can_reach([stage] + stages, goal) {
       potential.allows(goal, prices)
     }
   } by {
@@ -145,11 +136,11 @@ proof fn one_more_stage_is_sound(
 
 // Second, a beam with room loses no plan that would beat the best so far.
 
-spec fn Stage.leaves_room(self, partial: Partial, lineup: Lineup, prices: [Price]) -> Bool {
+spec fn Stage.leaves_room(self, partial: Partial, lineup: Lineup, prices: Prices) -> Bool {
   @later.fits_in(room_after(partial.room, lineup), prices)
 }
 
-spec fn Stage.exact_ceiling(self, partial: Partial, lineup: Lineup, prices: [Price]) -> Int {
+spec fn Stage.exact_ceiling(self, partial: Partial, lineup: Lineup, prices: Prices) -> Int {
   (partial.tonnes + lineup.tonnes) * tonne
     + @later.profit
     + @later.room_worth(room_after(partial.room, lineup), prices)
@@ -159,7 +150,7 @@ spec fn Stage.is_promising(
   self,
   partial: Partial,
   lineup: Lineup,
-  prices: [Price],
+  prices: Prices,
   floor: Int,
 ) -> Bool {
   @leaves_room(partial, lineup, prices) and @exact_ceiling(partial, lineup, prices) > floor
@@ -173,7 +164,7 @@ spec fn Stage.has_promising_steps(
   self,
   steps: [Step],
   beam: [Partial],
-  prices: [Price],
+  prices: Prices,
   floor: Int,
 ) -> Bool {
   every from, partial in beam {
@@ -215,29 +206,29 @@ spec fn holds_every_winner(
   }
 }
 
-proof fn a_profit_limits_a_ceiling(
-  stage: Stage,
-  partial: Partial,
-  lineup: Lineup,
-  prices: [Price],
-) {
-  require partial.room.size == prices.size
+proof fn a_profit_limits_a_ceiling(stage: Stage, partial: Partial, lineup: Lineup, prices: Prices) {
+  require partial.room.size == prices.by_home.size
   claim stage.later.room_worth(room_after(partial.room, lineup), prices)
-      + cost(lineup.shares, prices)
-    <= cost(partial.room, prices)
+      + prices.exact_cost(lineup.shares)
+    <= prices.exact_cost(partial.room)
 }
 
 proof fn profits_limit_ceilings(
   stage: Stage,
   partial: Partial,
   at: Size,
-  prices: [Price],
+  prices: Prices,
   floor: Int,
 ) {
-  require stage.has_profits(prices), partial.room.size == prices.size, at < stage.profits.size
+  require stage.has_profits(prices),
+    partial.room.size == prices.by_home.size,
+    at < stage.profits.size
   claim every later in at..stage.profits.size {
     if stage.is_promising(partial, stage.crew.lineups[later], prices, floor) {
-      partial.tonnes * tonne + cost(partial.room, prices) + stage.later.profit + stage.profits[at]
+      partial.tonnes * tonne
+          + prices.exact_cost(partial.room)
+          + stage.later.profit
+          + stage.profits[at]
         > floor
     }
   } by {
@@ -250,7 +241,7 @@ proof fn a_winner_moves_on(
   steps: [Step],
   next_beam: [Partial],
   stages: [Stage],
-  prices: [Price],
+  prices: Prices,
   to_beat: Int,
   goal: Goal,
   from: Size,
@@ -258,10 +249,10 @@ proof fn a_winner_moves_on(
   require stages.size > 0, stages[0].later.is_sound(stages[1..], prices)
   require stages[0].has_promising_steps(steps, beam, prices, (to_beat + 1) * tonne - 1)
   require stages[0].has_taken(steps, beam, next_beam)
-  require from < beam.size, beam[from].room.size == prices.size
+  require from < beam.size, beam[from].room.size == prices.by_home.size
   require goal.tonnes > to_beat, can_reach(stages, goal.left_by(beam[from]))
   claim any next in next_beam {
-    next.room.size == prices.size and can_reach(stages[1..], goal.left_by(next))
+    next.room.size == prices.by_home.size and can_reach(stages[1..], goal.left_by(next))
   }
 
   left = goal.left_by(beam[from])
@@ -282,24 +273,24 @@ proof fn no_winner_is_lost(
   next_beam: [Partial],
   stages: [Stage],
   done: Size,
-  prices: [Price],
+  prices: Prices,
   to_beat: Int,
 ) {
   require done < stages.size, are_sound(stages, prices)
-  require holds_every_winner(beam, stages, done, prices.size, to_beat)
+  require holds_every_winner(beam, stages, done, prices.by_home.size, to_beat)
   require stages[done].has_promising_steps(steps, beam, prices, (to_beat + 1) * tonne - 1)
   require stages[done].has_taken(steps, beam, next_beam)
-  claim holds_every_winner(next_beam, stages, done + 1, prices.size, to_beat)
+  claim holds_every_winner(next_beam, stages, done + 1, prices.by_home.size, to_beat)
 
   prove every goal: Goal {
-    if goal.is_whole(prices.size) and goal.tonnes > to_beat and can_reach(stages, goal) {
+    if goal.is_whole(prices.by_home.size) and goal.tonnes > to_beat and can_reach(stages, goal) {
       any next in next_beam {
-        next.room.size == prices.size and can_reach(stages[done + 1..], goal.left_by(next))
+        next.room.size == prices.by_home.size and can_reach(stages[done + 1..], goal.left_by(next))
       }
     }
   } by {
     if beam.find_where(
-      partial => partial.room.size == prices.size
+      partial => partial.room.size == prices.by_home.size
         and can_reach(stages[done..], goal.left_by(partial))
     ) is some(from) {
       a_winner_moves_on(beam, steps, next_beam, stages[done..], prices, to_beat, goal, from)
