@@ -3,11 +3,12 @@
 import parallel
 import ./all_winds
 import ./easy_changes
+import ./effort { Effort }
 import ./night { Night }
+import ./outcome { Outcome }
 import ./plan { Choice }
 import ./prospects { Prospects, Winds }
 import ./rulebook
-import ./search { Effort, Outcome }
 
 pub type Advice {
   pub readonly prospects: Prospects,

@@ -1,7 +1,7 @@
+import ./beam
 import ./model
 import ./plan { usual }
 import ./samples { advice_for, feeble, only, small_night }
-import ./search
 
 test "a night that's quiet enough is left alone, even with a truck to spare" {
   var night = small_night("45")
@@ -30,7 +30,7 @@ test "even a feeble search never loses to a valid old plan" {
     old_tonnes = model.tonnes(night, advice.old_plan) else continue
     choices = advice.recommended else panic("there's a valid plan")
     expect model.tonnes(night, choices) is some(tonnes) and tonnes >= old_tonnes
-    if choices == advice.old_plan and search.best_plan(night, feeble).choices != choices {
+    if choices == advice.old_plan and beam.best_plan(night, feeble).choices != choices {
       rescues += 1
     }
   }

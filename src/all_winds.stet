@@ -3,11 +3,13 @@
 part proofs/all_winds
 
 import ./anneal
+import ./beam
+import ./effort { Effort }
 import ./must_run
 import ./night { Machine, Mode, Night }
+import ./outcome { Outcome }
 import ./plan { Choice }
 import ./rulebook
-import ./search { Effort, Outcome }
 import ./sound { Level }
 
 // One home in one wind, by their positions.
@@ -20,7 +22,7 @@ pub fn best_plan(nights: [Night], effort: Effort = Effort {}) -> Outcome {
 
   hearings = hearings_of(nights)
   night = merged(nights, hearings)
-  var found = search.best_plan(night, effort)
+  var found = beam.best_plan(night, effort)
   proof if found.is_exhaustive {
     the_best_is_best_in_all(night, nights, hearings, found.choices)
   }
@@ -51,7 +53,7 @@ fn plan_for_must_run(nights: [Night], effort: Effort) -> Outcome {
   cut = must_run.by_themselves(nights)
   hearings = hearings_of(cut)
   night = merged(cut, hearings)
-  found = search.best_plan(night, effort)
+  found = beam.best_plan(night, effort)
   proof if found.is_exhaustive { the_best_is_best_in_all(night, cut, hearings, found.choices) }
   choices = found.choices else return found
   Outcome { choices: must_run.with_the_rest_parked(nights[0], choices), is_exhaustive: false }

@@ -1,6 +1,5 @@
-// The first half of the search. A crew is a digger with its trucks, or a machine that works alone,
-// and a lineup is one way to run it. No lineup has a digger without its trucks, so any lineups can
-// be put together, and only their noise is left to check.
+// Lists each crew's lineups, which are the ways to run it. No lineup has a digger without its
+// trucks, so any lineups can be put together, and only their noise is left to check.
 part proofs/crews
 
 import ./night { Mode, Night }

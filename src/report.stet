@@ -2,10 +2,10 @@
 import unicode { Align }
 import ./advice { Advice }
 import ./night { Night }
+import ./outcome { Outcome }
 import ./plan { Choice }
 import ./prospects { Prospects, Winds }
 import ./rulebook
-import ./search { Outcome }
 import ./sound { Decibels, Level }
 import ./workshop { Listed }
 

@@ -1,7 +1,7 @@
+import ./effort { Effort }
 import ./model
 import ./night { Home, Machine, Mode }
 import ./samples { advice_for, only, small_site, small_site_under, small_site_with }
-import ./search { Effort }
 import ./site
 
 // The report for a night with nothing down.

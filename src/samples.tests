@@ -1,9 +1,9 @@
 // Inputs that several modules' tests share.
 import ./advice { Advice }
+import ./effort { Effort }
 import ./night { Night }
 import ./old_plan
 import ./prospects { Prospects, Winds }
-import ./search { Effort }
 import ./site
 
 // A digger with two trucks, and a pump, 1 km west of a farm on a calm night.

@@ -1,23 +1,19 @@
-// The second half of the search, which picks one lineup for each crew.
+// Picks one lineup for each crew, so that together they meet every limit and produce the most.
 //
-// It puts a price on noise at each home, in tonnes. Whatever the prices are, a plan can't produce
-// more than each crew's best profit plus the price of all the noise that's allowed (a Lagrangian
-// bound). A beam search then adds one crew at a time, and keeps the partial plans with the highest
-// such ceilings. It's repeated with a wider beam until none that could win had to be dropped.
-part proofs/search
+// Whatever the prices of noise are, a plan can't produce more than each crew's best profit plus the
+// price of all the noise that's allowed (a Lagrangian bound). A beam search adds one crew at a
+// time, and keeps the partial plans with the highest such ceilings. It's repeated with a wider beam
+// until none that could win had to be dropped.
+part proofs/beam
 
 import ./crews { Crew, Lineup }
+import ./effort { Effort }
 import ./night { Night }
+import ./outcome { Outcome }
 import ./plan { Choice }
 import ./pricing { Prices, Worth, tonne, worth_of }
 import ./rulebook
 import ./sound { whole }
-
-// Bounds the work by counts and not by the clock, so that the same night gets the same plan.
-pub data Effort { lineups: Int = 1000, partial_plans: Int = 500_000, moves: Int = 3_000_000 }
-
-// If `is_exhaustive`, no valid plan produces more, and with no `choices` there's no valid plan.
-pub data Outcome { choices: List<Choice>?, is_exhaustive: Bool }
 
 // The most shares that the beam's partial plans may have in all, if a crew was thinned.
 const max_thinned_shares = 150_000_000

@@ -1,6 +1,6 @@
 // Why a beam that had room for every promising step finds the best plan. Some choice of lineups is
 // as good as any valid plan, and no ceiling on the way to it is below what it produces.
-part of search
+part of beam
 
 // Some tonnes to produce, and the room to do it in at each home.
 spec data Goal { tonnes: Int, room: List<Int> }
