@@ -1,7 +1,6 @@
 // Decides what to recommend. The old module's plan and the usual shift may break a rule, so every
 // plan is checked here, and the claims say that no Advice can skip that check.
 import parallel
-import ./all_winds
 import ./easy_changes
 import ./effort { Effort }
 import ./night { Night }
@@ -9,6 +8,7 @@ import ./outcome { Outcome }
 import ./plan { Choice }
 import ./prospects { Prospects, Winds }
 import ./rulebook
+import ./search
 
 pub type Advice {
   pub readonly prospects: Prospects,
@@ -152,7 +152,7 @@ fn best_for(nights: [Night], old_plan: [Choice], effort: Effort) -> Outcome {
   proved require rulebook.is_one_mine(nights)
   claim is_settled(nights, result, old_plan)
 
-  found = all_winds.best_plan(nights, effort)
+  found = search.find_plan(nights, effort)
   var best = better_of(nights, none, plan.usual_shift(nights[0]))
   if found.choices is some(choices) { best = better_of(nights, best, choices) }
   best = better_of(nights, best, old_plan)

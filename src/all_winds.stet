@@ -1,13 +1,8 @@
-// Searches for one plan that's valid in several winds. A home's limit in each wind is a limit of
-// its own, so the search is given one Night that lists the home again for each wind.
+// Merges several winds into one Night. A home's limit in each wind is a limit of its own, so that
+// Night lists the home again for each wind.
 part proofs/all_winds
 
-import ./anneal
-import ./beam
-import ./effort { Effort }
-import ./must_run
 import ./night { Machine, Mode, Night }
-import ./outcome { Outcome }
 import ./plan { Choice }
 import ./rulebook
 import ./sound { Level }
@@ -15,55 +10,26 @@ import ./sound { Level }
 // One home in one wind, by their positions.
 data Hearing { wind: Size, home: Size }
 
-pub fn best_plan(nights: [Night], effort: Effort = Effort {}) -> Outcome {
+pub fn merge(nights: [Night]) -> Night {
   proved require rulebook.is_one_mine(nights)
-  claim if result.choices is some(choices) { rulebook.is_valid_in_all(nights, choices) }
-  claim if result.is_exhaustive { rulebook.is_best_in_all(nights, result.choices) }
+  claim every best: List<Choice>? {
+    if rulebook.is_best(result, best) { rulebook.is_best_in_all(nights, best) }
+  }
 
   hearings = hearings_of(nights)
-  night = merged(nights, hearings)
-  var found = beam.best_plan(night, effort)
-  proof if found.is_exhaustive {
-    the_best_is_best_in_all(night, nights, hearings, found.choices)
+  night = night_of(nights, hearings)
+  prove every best: List<Choice>? {
+    if rulebook.is_best(night, best) { rulebook.is_best_in_all(nights, best) }
+  } by {
+    the_best_is_best_in_all(night, nights, hearings, best)
   }
 
-  if found.choices is none and not found.is_exhaustive { found = plan_for_must_run(nights, effort) }
-  if found.choices is some(choices) and not found.is_exhaustive {
-    found.choices = anneal.improve(night, choices, effort.moves)
-  }
-
-  if found.choices is some(choices) and not plan.is_valid_in_all(nights, choices) {
-    panic("the search's plan breaks a rule")
-  }
-
-  found
+  night
 }
 
-// There's a valid plan exactly if the machines that must run have one with the rest parked. They're
-// searched just as if the file had no others, so that those can't hide the answer.
-fn plan_for_must_run(nights: [Night], effort: Effort) -> Outcome {
-  proved require rulebook.is_one_mine(nights)
-  claim if result.is_exhaustive { rulebook.is_best_in_all(nights, result.choices) }
-
-  // If there are no others, this search has been made already.
-  if nights[0].machines.all(machine => machine.must_run()) {
-    return Outcome { choices: none, is_exhaustive: false }
-  }
-
-  cut = must_run.by_themselves(nights)
-  hearings = hearings_of(cut)
-  night = merged(cut, hearings)
-  found = beam.best_plan(night, effort)
-  proof if found.is_exhaustive { the_best_is_best_in_all(night, cut, hearings, found.choices) }
-  choices = found.choices else return found
-  Outcome { choices: must_run.with_the_rest_parked(nights[0], choices), is_exhaustive: false }
-}
-
-// Leaves out a wind at a home if every mode is at least as loud there in another. A plan that meets
-// the limit in that one meets it in both, and the search is slower for each limit that it's given.
-// The search is slower for each limit that it's given, and most follow from others, so those are
-// left out. A single wind keeps every home, since a search that stops early could answer
-// differently.
+// The search is slower for each limit that it's given, so this leaves out any that follows from a
+// stricter one, at any home in any wind. A single wind keeps every home, since leaving some out
+// could change the answer of a search that stops early.
 fn hearings_of(nights: [Night]) -> List<Hearing> {
   claim are_within(result, nights)
 
@@ -100,7 +66,7 @@ fn Hearing.level(self, nights: [Night], machine: Size, mode: Size) -> Level {
   nights[@wind].machines[machine].modes[mode].levels[@home]
 }
 
-fn merged(nights: [Night], hearings: [Hearing]) -> Night {
+fn night_of(nights: [Night], hearings: [Hearing]) -> Night {
   claim is_merged(result, nights, hearings)
 
   mine = nights[0]
