@@ -8,18 +8,22 @@ test "a night that's quiet enough is left alone, even with a truck to spare" {
   night.machines[0].role = :digger(1)
   night.machines[0].modes[0].tonnes = 500
   night.machines[0].modes[1].tonnes = 500
-  expect Advice.new(only(night), [usual, usual, usual, usual]).recommended
+  expect Advice.new(only(night), [usual, usual, usual, usual]).recommended.choices
     == [usual, usual, usual, usual]
 }
 
 test "an old plan that produces more isn't used if it breaks a rule" {
-  expect Advice.new(only(small_night()), [usual, usual, usual, usual]).recommended
+  expect Advice.new(only(small_night()), [usual, usual, usual, usual]).recommended.choices
     == [:running(1), :running(1), :running(1), usual]
 }
 
 test "on a tie, the old plan's idle trucks are parked" {
-  expect Advice.new(only(small_night("34")), [:parked, :running(1), :parked, usual]).recommended
-    == [:parked, :parked, :parked, usual]
+  expect Advice.new(only(small_night("34")), [
+    :parked,
+    :running(1),
+    :parked,
+    usual,
+  ]).recommended.choices == [:parked, :parked, :parked, usual]
 }
 
 test "even a feeble search never loses to a valid old plan" {
@@ -28,7 +32,7 @@ test "even a feeble search never loses to a valid old plan" {
     night = model.random_night(u64(seed))
     advice = advice_for(only(night), feeble)
     old_tonnes = model.tonnes(night, advice.old_plan) else continue
-    choices = advice.recommended else panic("there's a valid plan")
+    choices = advice.recommended.choices else panic("there's a valid plan")
     expect model.tonnes(night, choices) is some(tonnes) and tonnes >= old_tonnes
     if choices == advice.old_plan and beam.best_plan(night, feeble).choices != choices {
       rescues += 1
@@ -59,7 +63,7 @@ test "the old plan is judged in every weather, and one that an outlook breaks ma
   for seed in 0..400 {
     nights = model.random_winds(u64(seed))
     advice = advice_for(model.random_prospects(u64(seed)), effort)
-    tonnes = advice.recommended.map(
+    tonnes = advice.recommended.choices.map(
       choices => model.tonnes_in_all(nights, choices) else panic("the plan breaks a rule")
     )
     expect (tonnes else -1) >= (model.tonnes_in_all(nights, advice.old_plan) else -1)
@@ -76,7 +80,7 @@ test "each weather's own plan is the best there is for it, unless the search say
     prospects = model.random_prospects(u64(seed))
     advice = advice_for(prospects, effort)
     var shown: List<List<Choice>> = [plan.usual_shift(prospects.forecast()), advice.old_plan]
-    if advice.recommended is some(choices) { shown.push(choices) }
+    if advice.recommended.choices is some(choices) { shown.push(choices) }
     expect advice.alone.size == prospects.weathers.size or not prospects.has_outlooks()
     for at, own in advice.alone {
       winds = prospects.weathers[at]
@@ -103,12 +107,14 @@ test "a plan that was found for one weather is recommended if it's better and su
   for seed in 0..600 {
     nights = model.random_winds(u64(seed))
     advice = advice_for(model.random_prospects(u64(seed)), feeble)
-    tonnes = advice.recommended.map(choices => plan.production(nights[0], choices)) else -1
+    tonnes = advice.recommended.choices.map(choices => plan.production(nights[0], choices)) else -1
     for own in advice.alone {
       expect tonnes >= (model.tonnes_in_all(nights, own.choices else continue) else -1)
     }
 
-    if advice.recommended != best_for(nights, advice.old_plan, feeble).choices { rescues += 1 }
+    if advice.recommended.choices != best_for(nights, advice.old_plan, feeble).choices {
+      rescues += 1
+    }
   }
 
   expect rescues > 0
@@ -118,7 +124,7 @@ test "no easy change beats the recommendation or a weather's own plan, however f
   for seed in 0..600 {
     prospects = model.random_prospects(u64(seed))
     advice = advice_for(prospects, feeble)
-    if advice.recommended is some(choices) {
+    if advice.recommended.choices is some(choices) {
       expect not model.has_easy_gain(model.random_winds(u64(seed)), choices)
     }
 

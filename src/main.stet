@@ -44,7 +44,7 @@ fn main() -> u8 {
   claim if succeeds {
     (result == 0)
       == (io.write_stdout returned _
-        and any plan_night returned tonight { tonight.advice.recommended is not none })
+        and any plan_night returned tonight { tonight.advice.recommended.choices is not none })
   }
 
   options = cli.read<Options>("quieter-night") catch e { return cli.report(e) }
@@ -60,7 +60,7 @@ fn main() -> u8 {
     return complain(4, "the report is incomplete: {e}")
   }
 
-  if tonight.advice.recommended is none { 1 } else { 0 }
+  if tonight.advice.recommended.choices is none { 1 } else { 0 }
 }
 
 fn plan_night(path: Path, typed: [Text]) -> Tonight {

@@ -17,7 +17,7 @@ data Closest { name: Text, margin: Decibels }
 // The advice is about the machines that the roll has as left.
 pub fn text(advice: Advice, roll: [Listed]) -> Text {
   // The first line says whether there's a plan, and whether anything better was ruled out.
-  claim result.starts_with(match (advice.recommended, advice.is_exhaustive) {
+  claim result.starts_with(match (advice.recommended.choices, advice.recommended.is_exhaustive) {
     (some(_), true) => "The recommended plan meets every limit, and no valid plan produces more.\n"
     (some(_), false) => "The recommended plan meets every limit. A more productive one may exist.\n"
     (none, true) => "No plan meets every limit. The machines that must run are too loud.\n"
@@ -56,10 +56,11 @@ pub fn text(advice: Advice, roll: [Listed]) -> Text {
     Column { title: "Old plan", choices: advice.old_plan },
   ]
 
-  if advice.recommended is some(choices) { columns.push(Column { title: "Recommended", choices }) }
+  Outcome { choices, is_exhaustive } = advice.recommended
+  if choices is some(best) { columns.push(Column { title: "Recommended", choices: best }) }
 
   var sections: List<Text> = [
-    "{headline(advice.recommended is not none, advice.is_exhaustive)}\n" + down_line(roll),
+    "{headline(choices is not none, is_exhaustive)}\n" + down_line(roll),
     production_table(prospects, columns),
     machine_table(night, roll, columns),
     home_table(prospects, columns),
@@ -90,7 +91,7 @@ spec fn are_plans_of(advice: Advice, columns: [Column]) -> Bool {
     Column { title: "Old plan", choices: advice.old_plan },
   ]
 
-  match advice.recommended {
+  match advice.recommended.choices {
     some(choices) => columns == compared + [Column { title: "Recommended", choices }]
     none => columns == compared
   }

@@ -51,8 +51,8 @@ test "a search that was cut short isn't reported as the best" {
   for seed in 0..200 {
     night = model.random_night(u64(seed))
     advice = advice_for(only(night), Effort { partial_plans: 1 })
-    expect text_of(advice).contains("may exist") == not advice.is_exhaustive
-    if not advice.is_exhaustive { cut_short += 1 }
+    expect text_of(advice).contains("may exist") == not advice.recommended.is_exhaustive
+    if not advice.recommended.is_exhaustive { cut_short += 1 }
   }
 
   expect cut_short > 0
