@@ -112,7 +112,7 @@ test "a plan that was found for one weather is recommended if it's better and su
       expect tonnes >= (model.tonnes_in_all(nights, own.choices else continue) else -1)
     }
 
-    if advice.recommended.choices != best_for(nights, advice.old_plan, feeble).choices {
+    if advice.recommended.choices != search.settle(nights, advice.old_plan, feeble).choices {
       rescues += 1
     }
   }
