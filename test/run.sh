@@ -3,7 +3,7 @@
 set -e
 here=$(dirname "$0")
 
-for name in westerly changeable; do
+for name in one_digger westerly changeable; do
   "$PROGRAM" "$here/../examples/$name.json" > out
   diff "$here/$name.out" out
 done
