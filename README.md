@@ -222,7 +222,7 @@ which is checked on every run.
 - The search's plan runs no machine for nothing.
 - The rest of the report is right, such as "Kept", the levels, the margins and which homes are listed.
   The scripts in test/ work out every cell afresh for hundreds of mines.
-- A mine of 160 machines, 60 homes and three outlooks takes a minute at most.
+- A run finishes within a minute on three made-up mines of 160 machines, 60 homes and three outlooks.
 
 ## Working on the code
 Start at src/main.stet, which reads the site and prints the report. The top of src/search.stet lists
